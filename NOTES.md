@@ -1,0 +1,20 @@
+# Notes
+
+## Open questions about the spec
+- **What does a weight mean?** Here it says how much one event matters, and not how many times it
+  occurred. A heavy case moves the curve more, but is still one draw of chance.
+- **May a weight be zero?** Here it's refused. A pool of such cases would have no frequency, and
+  dropping them would leave cases that belong to no pool.
+- **Overconfident compared with what?** Here it means closer to certainty than the outcomes justify:
+  too high above one half, or too low below it. For rare events, some people measure from the base
+  rate instead. Ranges that are wrong the other way are returned too, as underconfident.
+
+## Rules that must always hold
+1. Every case belongs to exactly one pool, and equal predictions always share a pool.
+2. The reliability curve rises from each pool to the next.
+3. The squared error is miscalibration, minus discrimination, plus uncertainty, and none of them is
+   negative.
+4. The correction never reverses the order of two predictions, or leaves the range from 0 to 1.
+5. Cases used to judge a correction never help to fit it.
+6. Honest predictions are called overconfident, or told that a correction helps, no more often than
+   the significance level allows.
