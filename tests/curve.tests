@@ -1,0 +1,78 @@
+import calibration { Case, reliability_curve }
+import ./samples { Samples, cases_of, hit, miss, repeated }
+
+fn outline(cases: [Case]) -> List<(F64, F64, Int, F64)> {
+  reliability_curve(cases)
+    .map(pool => (F64(pool.lowest), F64(pool.highest), pool.count, F64(pool.frequency)))
+}
+
+test "neighbors are pooled where the frequency falls" {
+  cases = [hit(0.9), miss(0.1), miss(0.6), hit(0.3)]
+  expect outline(cases) == [(0.1, 0.1, 1, 0.0), (0.3, 0.6, 2, 0.5), (0.9, 0.9, 1, 1.0)]
+}
+
+test "neighbors with the same frequency share a pool" {
+  expect outline(repeated(0.2, 1, 2) + repeated(0.8, 2, 4)) == [(0.2, 0.8, 6, 0.5)]
+}
+
+test "equal predictions share a pool, even where splitting them would rise" {
+  expect outline([miss(0.7), hit(0.7)]) == [(0.7, 0.7, 2, 0.5)]
+  expect outline([miss(-0.0), hit(0.0)]) == [(0.0, 0.0, 2, 0.5)]
+}
+
+test "a tie that begins with a miss isn't pulled into the pool below" {
+  cases = [hit(0.2), miss(0.2), miss(0.8), hit(0.8), hit(0.8), hit(0.8)]
+  expect outline(cases) == [(0.2, 0.2, 2, 0.5), (0.8, 0.8, 4, 0.75)]
+}
+
+test "only the ratios of weights count, however large or small they are" {
+  unit = each(5e-324, 0.5, 1e289)
+  expect outline([hit(0.3, 4.0 * unit), miss(0.6, 4.0 * unit), miss(0.7, 8.0 * unit)])
+    == [(0.3, 0.7, 3, 0.25)]
+}
+
+test "bad cases are refused, by position" {
+  expect reliability_curve([]) fails :empty
+  prediction = each(-0.01, 1.01, F64.nan(), F64.infinity())
+  expect reliability_curve([hit(0.5), hit(prediction)]) fails :bad_prediction(1)
+  weight = each(0.0, -1.0, 1e291, F64.nan(), F64.infinity())
+  expect reliability_curve([hit(0.5, weight), hit(0.5)]) fails :bad_weight(0)
+}
+
+fn frequency_between(cases: [Case], low: F64, high: F64) -> F64 {
+  inside = cases.filter(case => low <= case.prediction <= high)
+  inside.filter(case => case.happened).sum(case => case.weight) / inside.sum(case => case.weight)
+}
+
+// The textbook formula for the best rising fit, which does no pooling: the greatest, over all
+// starts at or below the prediction, of the least frequency up to any end at or above it.
+fn best_rising_fit(cases: [Case], prediction: F64) -> F64 {
+  var greatest = 0.0
+  levels = List.filled_by(11, tenths => F64(tenths) / 10.0)
+  for low in levels.filter(level => level <= prediction) {
+    var least = 1.0
+    for high in levels.filter(level => level >= prediction) {
+      least = min(least, frequency_between(cases, low, high))
+    }
+
+    greatest = max(greatest, least)
+  }
+
+  greatest
+}
+
+test "each case is in one pool, whose frequency is the best rising fit" (samples: Samples) {
+  cases = cases_of(samples)
+  curve = reliability_curve(cases)
+  for case in cases {
+    homes = curve.filter(pool => pool.lowest <= case.prediction <= pool.highest)
+    expect homes.size == 1
+    expect homes[0].frequency == best_rising_fit(cases, case.prediction)
+  }
+
+  for at, pool in curve {
+    members = cases.filter(case => pool.lowest <= case.prediction <= pool.highest)
+    expect pool.count == members.size and pool.weight == members.sum(case => case.weight)
+    expect at == 0 or curve[at - 1].frequency < pool.frequency
+  }
+}
