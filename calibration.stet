@@ -4,15 +4,24 @@ pub module
 
 import ./src/cases as input
 import ./src/pools as pooling
+import ./src/scores as scoring
 
 pub type Probability = input.Probability
 
 pub type Case = input.Case
 pub type InvalidCases = input.InvalidCases
 pub type Pool = pooling.Pool
+pub type Scores = scoring.Scores
 
 // Returns how often the events happened, by prediction, as pools whose frequencies rise.
 pub fn reliability_curve(cases: [Case]) -> List<Pool> fails InvalidCases {
   input.validate(cases)
   pooling.pool_sorted(input.in_prediction_order(cases))
+}
+
+// Divides the squared error into miscalibration, discrimination and uncertainty.
+pub fn decompose(cases: [Case]) -> Scores fails InvalidCases {
+  input.validate(cases)
+  sorted = input.in_prediction_order(cases)
+  scoring.score(sorted, pooling.pool_sorted(sorted))
 }

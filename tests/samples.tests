@@ -26,3 +26,22 @@ pub fn cases_of(samples: [Sample]) -> List<Case> {
     weight: F64(sample.weight),
   })
 }
+
+// A case to generate, with numbers from the ends of their ranges and numbers that round.
+pub data WildSample { prediction: u8, happened: Bool, weight: u8 }
+pub type WildSamples = List<WildSample> where 2 <= it.size <= 40
+
+pub const wild_predictions: List<F64> = [
+  -0.0, 0.0, 5e-324, 1e-323, 1e-200, 0.1, 0.3, 0.30000000000000004, 0.5, 0.7, 0.9999999999999999,
+  1.0,
+]
+
+const wild_weights: List<F64> = [1.0, 0.1, 3.7, 5e-324, 1e-300, 1e-17, 1e17, 1e290]
+
+pub fn wild_cases_of(samples: [WildSample]) -> List<Case> {
+  samples.map(sample => Case {
+    prediction: wild_predictions[Int(sample.prediction) % wild_predictions.size],
+    happened: sample.happened,
+    weight: wild_weights[Int(sample.weight) % wild_weights.size],
+  })
+}
