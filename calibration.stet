@@ -3,6 +3,7 @@
 pub module
 
 import ./src/cases as input
+import ./src/correction as correcting
 import ./src/pools as pooling
 import ./src/scores as scoring
 
@@ -12,6 +13,10 @@ pub type Case = input.Case
 pub type InvalidCases = input.InvalidCases
 pub type Pool = pooling.Pool
 pub type Scores = scoring.Scores
+pub type Correction = correcting.Correction
+pub type Row = correcting.Row
+pub type InvalidRows = correcting.InvalidRows
+pub type NotAProbability = correcting.NotAProbability
 
 // Returns how often the events happened, by prediction, as pools whose frequencies rise.
 pub fn reliability_curve(cases: [Case]) -> List<Pool> fails InvalidCases {

@@ -1,0 +1,68 @@
+// A table that turns a stated probability into a better one.
+import ./cases { Probability }
+
+// Predictions from `lowest` to `highest`, including both, become `corrected`.
+pub data Row { lowest: Probability, highest: Probability, corrected: Probability }
+
+// Between two rows, the correction follows a straight line from one to the other. Beyond the first
+// or the last row, it stays at that row's value.
+pub type Correction { pub readonly rows: List<Row> }
+  claim are_in_order(@rows)
+
+// Why a table was refused. The Int is the position of the first bad row, from 0.
+pub type InvalidRows = empty | out_of_order(Int)
+
+InvalidRows is Shown {
+  fn text(self) -> Text {
+    match self {
+      :empty => "the correction has no rows"
+      :out_of_order(at) => "row {at} is backward, overlaps the row before it, or corrects to less"
+    }
+  }
+}
+
+pub data NotAProbability {}
+
+NotAProbability is Shown {
+  fn text(self) -> Text { "the prediction isn't a number from 0 to 1" }
+}
+
+// Restores a correction from its `rows`, for a program that has saved them.
+pub fn Correction.from_rows(take rows: List<Row>) -> Correction fails InvalidRows {
+  if rows.is_empty() { fail :empty }
+  for at, row in rows {
+    if row.lowest > row.highest { fail :out_of_order(at) }
+    if at > 0 and (rows[at - 1].highest >= row.lowest or rows[at - 1].corrected > row.corrected) {
+      fail :out_of_order(at)
+    }
+  }
+
+  Correction { rows }
+}
+
+pub fn Correction.apply(self, prediction: F64) -> F64 fails NotAProbability {
+  if not (0.0 <= prediction <= 1.0) { fail NotAProbability {} }
+  @look_up(prediction)
+}
+
+internal fn Correction.look_up(self, prediction: Probability) -> F64 {
+  at = @rows.partition_point(row => row.highest < prediction)
+  if at == @rows.size { return @rows[at - 1].corrected }
+  if at == 0 or prediction >= @rows[at].lowest { return @rows[at].corrected }
+  interpolate(@rows[at - 1], @rows[at], prediction)
+}
+
+fn interpolate(below: Row, above: Row, prediction: Probability) -> F64 {
+  progress = (prediction - below.highest) / (above.lowest - below.highest)
+
+  // Rounding could take the line just past the upper row, and so reverse two predictions.
+  min(below.corrected + (above.corrected - below.corrected) * progress, above.corrected)
+}
+
+pub spec fn are_in_order(rows: [Row]) -> Bool {
+  rows.size > 0 and (every row in rows { row.lowest <= row.highest }) and every j in 0..rows.size {
+    every i in 0..j {
+      rows[i].highest < rows[j].lowest and rows[i].corrected <= rows[j].corrected
+    }
+  }
+}
