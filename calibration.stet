@@ -4,6 +4,8 @@ pub module
 
 import ./src/cases as input
 import ./src/correction as correcting
+import ./src/fitting
+import ./src/options as choices
 import ./src/pools as pooling
 import ./src/scores as scoring
 
@@ -17,6 +19,11 @@ pub type Correction = correcting.Correction
 pub type Row = correcting.Row
 pub type InvalidRows = correcting.InvalidRows
 pub type NotAProbability = correcting.NotAProbability
+pub type TestedCorrection = fitting.TestedCorrection
+pub type Trial = fitting.Trial
+pub type Options = choices.Options
+pub type HoldOut = choices.HoldOut
+pub type InvalidOptions = choices.InvalidOptions
 
 // Returns how often the events happened, by prediction, as pools whose frequencies rise.
 pub fn reliability_curve(cases: [Case]) -> List<Pool> fails InvalidCases {
@@ -29,4 +36,11 @@ pub fn decompose(cases: [Case]) -> Scores fails InvalidCases {
   input.validate(cases)
   sorted = input.in_prediction_order(cases)
   scoring.score(sorted, pooling.pool_sorted(sorted))
+}
+
+// Holds some cases out, fits a correction to the rest, and judges it on those that were held out.
+pub fn fit_correction(cases: [Case], options: Options = Options {}) -> TestedCorrection
+    fails InvalidCases | InvalidOptions {
+  input.validate(cases)
+  fitting.fit_and_judge(cases, options)
 }

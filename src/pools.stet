@@ -68,3 +68,20 @@ pub fn pool_sorted(sorted: [Case]) -> List<Pool> {
   push_rising(edit pools, tied)
   pools
 }
+
+// A curve usually ends in pools where nothing or everything happened, often of just a few cases.
+// Taken as a forecast, that would be overconfident itself, so each of those pools gets one
+// imaginary case, of its average weight, that went the other way.
+pub fn without_certainty(curve: [Pool]) -> List<Pool> {
+  var pools = List<Pool>()
+  for pool in curve { push_rising(edit pools, doubted(pool)) }
+  pools
+}
+
+fn doubted(pool: Pool) -> Pool {
+  if 0.0 < pool.frequency < 1.0 { return pool }
+  extra = pool.weight / F64(pool.count)
+  weight = pool.weight + extra
+  happened_weight = pool.happened_weight + if pool.frequency == 0.0 { extra } else { 0.0 }
+  Pool { ..pool, weight, happened_weight, frequency: happened_weight / weight }
+}

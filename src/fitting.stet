@@ -1,0 +1,80 @@
+// Fits a correction to some cases, and judges it on the others.
+import ./cases as input { Case }
+import ./chance
+import ./correction { Correction, Row }
+import ./options { InvalidOptions, Options }
+import ./pools { Pool }
+import ./scores { squared_error }
+
+// How a correction did on the held-out cases. The errors are weighted means of squared errors.
+pub data Trial { count: Int, error_before: F64, error_after: F64 }
+
+pub data TestedCorrection {
+  // This is the very table that was judged. It isn't fitted again to all the cases.
+  correction: Correction,
+  trial: Trial,
+  // For each case, in the caller's order, whether it judged the correction instead of fitting it.
+  is_held_out: List<Bool>,
+}
+
+// The cases have to be valid.
+pub fn fit_and_judge(cases: [Case], options: Options) -> TestedCorrection fails InvalidOptions {
+  is_held_out = choose_held_out(cases.size, options)
+  correction = fit(select(cases, is_held_out, false))
+  trial = judge(correction, select(cases, is_held_out, true))
+  TestedCorrection { correction, trial, is_held_out }
+}
+
+// It isn't shown the cases, so nothing about a case can decide which side it's on.
+fn choose_held_out(total: Size, options: Options) -> List<Bool> fails InvalidOptions {
+  count = match options.hold_out {
+    :last(wanted) => wanted
+    :random_share(share) => {
+      if not (0.0 < share < 1.0) { fail :bad_hold_out }
+
+      // With few cases, rounding to the nearest could leave one side with none.
+      min(max(Int((share * F64(total)).round()), 1), total - 1)
+    }
+  }
+
+  if not (0 < count < total) { fail :bad_hold_out }
+  var is_held_out = List.filled_by(total, at => at >= total - count)
+  if options.hold_out is :random_share(_) {
+    var rng = chance.generator(options.seed, :hold_out, 0)
+    rng.shuffle(edit is_held_out)
+  }
+
+  is_held_out
+}
+
+fn select(cases: [Case], is_held_out: [Bool], wanted: Bool) -> List<Case> {
+  require is_held_out.size == cases.size
+
+  var selected = List<Case>()
+  for at, case in cases {
+    if is_held_out[at] == wanted { selected.push(case) }
+  }
+
+  selected
+}
+
+fn fit(cases: [Case]) -> Correction {
+  curve = pools.without_certainty(pools.pool_sorted(input.in_prediction_order(cases)))
+  Correction.from_rows(curve.map(row_of)) catch _ { panic("a curve's pools are in rising order") }
+}
+
+fn row_of(pool: Pool) -> Row {
+  Row { lowest: pool.lowest, highest: pool.highest, corrected: pool.frequency }
+}
+
+fn judge(correction: Correction, cases: [Case]) -> Trial {
+  total = cases.sum(case => case.weight)
+  var error_before = 0.0, error_after = 0.0
+  for case in cases {
+    share = case.weight / total
+    error_before += share * squared_error(case.prediction, case.happened)
+    error_after += share * squared_error(correction.look_up(case.prediction), case.happened)
+  }
+
+  Trial { count: cases.size, error_before, error_after }
+}

@@ -1,0 +1,91 @@
+import calibration { Case, InvalidCases, InvalidOptions, Options, fit_correction }
+import ./samples {
+  Samples, WildSamples, cases_of, hit, miss, repeated, wild_cases_of, wild_predictions,
+}
+
+// The rows of a correction that's fitted to exactly these cases.
+fn fitted_rows(cases: [Case]) -> List<(F64, F64, F64)> {
+  tested = fit_correction(cases + [hit(0.5)], Options { hold_out: :last(1) })
+  tested.correction.rows.map(row => (F64(row.lowest), F64(row.highest), F64(row.corrected)))
+}
+
+test "the correction follows the reliability curve" {
+  expect fitted_rows(repeated(0.1, 3, 10) + repeated(0.9, 7, 10))
+    == [(0.1, 0.1, 0.3), (0.9, 0.9, 0.7)]
+}
+
+test "a run of misses or hits isn't corrected to certainty" {
+  cases = repeated(0.1, 0, 3) + repeated(0.5, 1, 2) + repeated(0.9, 4, 4)
+  expect fitted_rows(cases) == [(0.1, 0.1, 0.25), (0.5, 0.5, 0.5), (0.9, 0.9, 0.8)]
+  expect fitted_rows([hit(0.9, 7.0)]) == [(0.9, 0.9, 0.5)]
+}
+
+test "one lucky hit at the top joins the pool below" {
+  expect fitted_rows(repeated(0.8, 5, 6) + [hit(0.9)]) == [(0.8, 0.9, 0.75)]
+}
+
+test "the trial weighs the errors of the held-out cases alone" {
+  cases = repeated(1.0, 3, 4) + [hit(1.0), miss(1.0, 3.0)]
+  tested = fit_correction(cases, Options { hold_out: :last(2) })
+  expect tested.is_held_out == [false, false, false, false, true, true]
+  expect tested.trial.count == 2 and tested.trial.error_before == 0.75
+  expect tested.trial.error_after == (0.0625 + 3.0 * 0.5625) / 4.0
+}
+
+fn held_out_count(total: Size, share: F64) -> Int {
+  tested = fit_correction(repeated(0.5, 1, total), Options { hold_out: :random_share(share) })
+  tested.is_held_out.count(is_held => is_held)
+}
+
+// A share is rounded to the nearest case, but leaves one on each side.
+test held_out_count {
+  100, 0.25 => 25
+  10, 0.27  => 3
+  2, 0.01   => 1
+  3, 0.99   => 2
+}
+
+test "the seed decides which cases are held out, from all through the list" {
+  cases = repeated(0.5, 200, 400)
+  first = fit_correction(cases).is_held_out
+  expect first == fit_correction(cases).is_held_out
+  expect first != fit_correction(cases, Options { seed: 1 }).is_held_out
+  expect 35 <= first[..200].count(is_held => is_held) <= 65
+}
+
+test "a hold-out that leaves nothing to fit or to judge is refused" {
+  cases = repeated(0.5, 2, 4)
+  count = each(Int.min_value(), 0, 4, Int.max_value())
+  expect fit_correction(cases, Options { hold_out: :last(count) }) fails InvalidOptions.bad_hold_out
+  share = each(0.0, 1.0, F64.nan())
+  expect fit_correction(cases, Options {
+    hold_out: :random_share(share),
+  }) fails InvalidOptions.bad_hold_out
+
+  expect fit_correction([hit(0.5)]) fails InvalidOptions.bad_hold_out
+}
+
+test "a bad case is refused even if it's held out" {
+  cases = [hit(0.5), hit(1.5)]
+  expect fit_correction(cases, Options { hold_out: :last(1) }) fails InvalidCases.bad_prediction(1)
+}
+
+test "replacing the held-out cases doesn't change the correction" (samples: Samples, seed: Int) {
+  cases = cases_of(samples)
+  tested = fit_correction(cases, Options { seed })
+  replaced = List.filled_by(cases.size, at => {
+    if tested.is_held_out[at] {
+      Case { prediction: 0.55, happened: not cases[at].happened, weight: 99.0 }
+    } else {
+      cases[at]
+    }
+  })
+
+  expect fit_correction(replaced, Options { seed }).correction.rows == tested.correction.rows
+}
+
+test "a fitted correction keeps order and range, even for extreme numbers" (samples: WildSamples) {
+  correction = fit_correction(wild_cases_of(samples)).correction
+  corrected = wild_predictions.map(prediction => correction.apply(prediction))
+  expect corrected.is_sorted() and corrected.all(value => 0.0 <= value <= 1.0)
+}
