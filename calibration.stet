@@ -8,6 +8,7 @@ import ./src/fitting
 import ./src/options as choices
 import ./src/pools as pooling
 import ./src/scores as scoring
+import ./src/trial
 
 pub type Probability = input.Probability
 
@@ -20,7 +21,8 @@ pub type Row = correcting.Row
 pub type InvalidRows = correcting.InvalidRows
 pub type NotAProbability = correcting.NotAProbability
 pub type TestedCorrection = fitting.TestedCorrection
-pub type Trial = fitting.Trial
+pub type Trial = trial.Trial
+pub type Verdict = trial.Verdict
 pub type Options = choices.Options
 pub type HoldOut = choices.HoldOut
 pub type InvalidOptions = choices.InvalidOptions

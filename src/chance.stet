@@ -1,10 +1,54 @@
-// The random numbers that the package uses.
+// Finds what chance alone could do to a number, by working it out again for simulated outcomes.
+//
+// If the real outcomes were drawn in the same way as the simulated ones, the real number is as
+// likely to take any rank among them as any other. So the limits here hold for any number of cases
+// and any weights, where a normal approximation wouldn't.
+import parallel
 import random
+import ./options { InvalidOptions, Options }
 
-pub type Purpose = hold_out
+pub type Purpose = hold_out | trial
 
 // Returns the generator for one round of one job. Stream 0 isn't used, since it's the same as
 // `random.new(seed)`, from which a caller may have made the outcomes themselves.
 pub fn generator(seed: Int, purpose: Purpose, round: Size) -> random.Rng {
   random.stream(seed, 1 + Int(purpose) + Purpose.all.size * round)
+}
+
+// Options that have been found to give enough rounds for their significance.
+pub type Simulation {
+  seed: Int,
+  rounds: Size,
+  // The rank, from either end, of the simulated values that serve as limits.
+  tail: Size,
+} where 1 <= tail <= rounds
+
+pub fn Simulation.new(options: Options) -> Simulation fails InvalidOptions {
+  if not (0.0 < options.significance < 1.0) { fail :bad_significance }
+  tail = Int(options.significance * F64(options.rounds + 1) / 2.0)
+
+  // No value could then be rare enough to count, and that would look like a clean result.
+  if tail == 0 { fail :too_few_rounds }
+  Simulation { seed: options.seed, rounds: options.rounds, tail }
+}
+
+// Returns the result of each round. They run on all cores, and don't depend on how many there are.
+pub fn Simulation.run<T: Owned>(
+  self,
+  purpose: Purpose,
+  play: pure fn(edit random.Rng) -> T,
+) -> List<T> {
+  parallel.filled_by(@rounds, round => {
+    var rng = generator(@seed, purpose, round)
+    play(edit rng)
+  })
+}
+
+// Returns a low and a high limit. Chance takes a value beyond each one with a probability of at
+// most half the significance.
+pub fn Simulation.limits(self, simulated: [F64]) -> (F64, F64) {
+  require simulated.size == @rounds
+
+  ascending = simulated.sorted()
+  (ascending[@tail - 1], ascending[@rounds - @tail])
 }

@@ -4,10 +4,7 @@ import ./chance
 import ./correction { Correction, Row }
 import ./options { InvalidOptions, Options }
 import ./pools { Pool }
-import ./scores { squared_error }
-
-// How a correction did on the held-out cases. The errors are weighted means of squared errors.
-pub data Trial { count: Int, error_before: F64, error_after: F64 }
+import ./trial { Trial, judge }
 
 pub data TestedCorrection {
   // This is the very table that was judged. It isn't fitted again to all the cases.
@@ -19,9 +16,10 @@ pub data TestedCorrection {
 
 // The cases have to be valid.
 pub fn fit_and_judge(cases: [Case], options: Options) -> TestedCorrection fails InvalidOptions {
+  simulation = chance.Simulation(options)
   is_held_out = choose_held_out(cases.size, options)
   correction = fit(select(cases, is_held_out, false))
-  trial = judge(correction, select(cases, is_held_out, true))
+  trial = judge(correction, select(cases, is_held_out, true), simulation)
   TestedCorrection { correction, trial, is_held_out }
 }
 
@@ -65,16 +63,4 @@ fn fit(cases: [Case]) -> Correction {
 
 fn row_of(pool: Pool) -> Row {
   Row { lowest: pool.lowest, highest: pool.highest, corrected: pool.frequency }
-}
-
-fn judge(correction: Correction, cases: [Case]) -> Trial {
-  total = cases.sum(case => case.weight)
-  var error_before = 0.0, error_after = 0.0
-  for case in cases {
-    share = case.weight / total
-    error_before += share * squared_error(case.prediction, case.happened)
-    error_after += share * squared_error(correction.look_up(case.prediction), case.happened)
-  }
-
-  Trial { count: cases.size, error_before, error_after }
 }

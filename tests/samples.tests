@@ -1,5 +1,6 @@
 // Cases for the tests to use.
 import calibration { Case }
+import random
 
 pub fn hit(prediction: F64, weight: F64 = 1.0) -> Case {
   Case { prediction, happened: true, weight }
@@ -12,6 +13,22 @@ pub fn miss(prediction: F64, weight: F64 = 1.0) -> Case {
 // Returns `count` cases with one prediction, of which the first `hits` happened.
 pub fn repeated(prediction: F64, hits: Size, count: Size) -> List<Case> {
   List.filled_by(count, at => Case { prediction, happened: at < hits })
+}
+
+// Returns cases whose true chances are spread from 0 to 1, with weights from 1 to 4. `predict` says
+// what is stated for a true chance.
+pub fn drawn(seed: Int, count: Size, predict: fn(F64) -> F64) -> List<Case> {
+  var rng = random.new(seed), cases = List<Case>()
+  for _ in 0..count {
+    chance = rng.float()
+    cases.push(Case {
+      prediction: predict(chance),
+      happened: rng.chance(chance),
+      weight: 1.0 + 3.0 * rng.float(),
+    })
+  }
+
+  cases
 }
 
 // A case to generate. There are few predictions, so ties are common, and the weights are whole

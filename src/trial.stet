@@ -1,0 +1,55 @@
+// Judges whether a correction lowers the squared error by more than luck would.
+import ./cases { Case }
+import ./chance { Simulation }
+import ./correction { Correction }
+import ./scores { squared_error }
+
+// `unclear` means that luck could explain the difference, and not that there is none.
+pub type Verdict = helps | unclear | hurts
+
+// How a correction did on the held-out cases. The errors are weighted means of squared errors.
+pub data Trial { count: Int, error_before: F64, error_after: F64, verdict: Verdict }
+
+// What correcting one case takes off the mean error, for each outcome.
+data Stake { gain_if_happened: F64, gain_otherwise: F64, break_even: F64 }
+
+fn Stake.gain(self, happened: Bool) -> F64 {
+  if happened { @gain_if_happened } else { @gain_otherwise }
+}
+
+// The cases have to be valid.
+pub fn judge(correction: Correction, cases: [Case], simulation: Simulation) -> Trial {
+  total = cases.sum(case => case.weight)
+  var error_before = 0.0, error_after = 0.0, gain = 0.0, stakes = List<Stake>()
+  for case in cases {
+    share = case.weight / total
+    stated = case.prediction
+    corrected = correction.look_up(stated)
+    error_before += share * squared_error(stated, case.happened)
+    error_after += share * squared_error(corrected, case.happened)
+
+    stake = Stake {
+      gain_if_happened: share * (squared_error(stated, true) - squared_error(corrected, true)),
+      gain_otherwise: share * (squared_error(stated, false) - squared_error(corrected, false)),
+      break_even: (stated + corrected) / 2.0,
+    }
+
+    gain += stake.gain(case.happened)
+    stakes.push(stake)
+  }
+
+  Trial { count: cases.size, error_before, error_after, verdict: verdict(gain, stakes, simulation) }
+}
+
+// Two predictions are equally good if the true chance is halfway between them. So outcomes that are
+// drawn at that chance show how much a correction can gain or lose by luck.
+fn verdict(gain: F64, stakes: [Stake], simulation: Simulation) -> Verdict {
+  lucky_gains = simulation.run(:trial, (edit rng) => {
+    var lucky_gain = 0.0
+    for stake in stakes { lucky_gain += stake.gain(rng.chance(stake.break_even)) }
+    lucky_gain
+  })
+
+  (low, high) = simulation.limits(lucky_gains)
+  if gain > high { :helps } else if gain < low { :hurts } else { :unclear }
+}

@@ -1,0 +1,48 @@
+import calibration { Case, InvalidOptions, Options, Verdict, fit_correction }
+import ./samples { drawn, repeated }
+
+fn verdict(fitting: [Case], judging: [Case]) -> Verdict {
+  fit_correction(fitting + judging, Options { hold_out: :last(judging.size) }).trial.verdict
+}
+
+// The correction takes 0.9 to 0.6, so it breaks even if 75 of 100 happen. Luck moves that count by
+// up to 8 or 9, in 95% of trials.
+fn verdict_for_hits(hits: Size) -> Verdict {
+  verdict(repeated(0.9, 6, 10), repeated(0.9, hits, 100))
+}
+
+test verdict_for_hits {
+  60 => :helps
+  64 => :helps
+  68 => :unclear
+  75 => :unclear
+  82 => :unclear
+  86 => :hurts
+}
+
+test "a few lucky cases settle nothing, however heavy they are" {
+  judging = repeated(0.9, 0, 2).map(case => Case { ..case, weight: 1000.0 })
+  expect verdict(repeated(0.9, 6, 10), judging) == :unclear
+}
+
+test "a correction that changes nothing neither helps nor hurts" {
+  expect verdict(repeated(0.6, 6, 10), repeated(0.6, 0, 100)) == :unclear
+}
+
+test "honest predictions are seldom told that a correction helps" {
+  var helped = 0
+  for seed in 0..200 {
+    cases = drawn(seed, 80, chance => chance)
+    if fit_correction(cases, Options { rounds: 39, seed }).trial.verdict == :helps { helped += 1 }
+  }
+
+  expect helped <= 5
+}
+
+test "a significance that can't be reached is refused" {
+  cases = repeated(0.5, 2, 4)
+  significance = each(0.0, 1.0, F64.nan())
+  expect fit_correction(cases, Options { significance }) fails InvalidOptions.bad_significance
+  expect fit_correction(cases, Options { rounds: each(0, 38) }) fails InvalidOptions.too_few_rounds
+  expect fit_correction(cases, Options { rounds: 39 }) succeeds
+}
