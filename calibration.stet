@@ -2,11 +2,13 @@
 
 pub module
 
+import ./src/bands
 import ./src/cases as input
 import ./src/correction as correcting
 import ./src/fitting
 import ./src/options as choices
 import ./src/pools as pooling
+import ./src/report as reporting
 import ./src/scores as scoring
 import ./src/trial
 
@@ -23,9 +25,19 @@ pub type NotAProbability = correcting.NotAProbability
 pub type TestedCorrection = fitting.TestedCorrection
 pub type Trial = trial.Trial
 pub type Verdict = trial.Verdict
+pub type Report = reporting.Report
+pub type Band = bands.Band
 pub type Options = choices.Options
 pub type HoldOut = choices.HoldOut
 pub type InvalidOptions = choices.InvalidOptions
+
+// Returns all that the package can say about these cases. Most of its time goes to simulation, so
+// if you need just the curve, the scores or the correction, call the function for that.
+pub fn check(cases: [Case], options: Options = Options {}) -> Report
+    fails InvalidCases | InvalidOptions {
+  input.validate(cases)
+  reporting.report(cases, options)
+}
 
 // Returns how often the events happened, by prediction, as pools whose frequencies rise.
 pub fn reliability_curve(cases: [Case]) -> List<Pool> fails InvalidCases {

@@ -7,7 +7,10 @@ import parallel
 import random
 import ./options { InvalidOptions, Options }
 
-pub type Purpose = hold_out | trial
+// Far more than rounding puts between two equal sums, and far less than chance does.
+const tie_tolerance = 1e-7
+
+pub type Purpose = hold_out | trial | honest_outcomes
 
 // Returns the generator for one round of one job. Stream 0 isn't used, since it's the same as
 // `random.new(seed)`, from which a caller may have made the outcomes themselves.
@@ -52,3 +55,13 @@ pub fn Simulation.limits(self, simulated: [F64]) -> (F64, F64) {
   ascending = simulated.sorted()
   (ascending[@tail - 1], ascending[@rounds - @tail])
 }
+
+// Returns the share of values that are at least as large as the real one. That counts as one of
+// them, so the share is never 0.
+pub fn p_value(real: F64, simulated: [F64]) -> F64 {
+  F64(1 + simulated.count(value => not exceeds(real, value))) / F64(1 + simulated.size)
+}
+
+// A simulated value often equals the real one, but was added up in another order. If rounding
+// could break such ties, it would turn chance into findings.
+pub fn exceeds(value: F64, other: F64) -> Bool { value - other > tie_tolerance * other.abs() }

@@ -1,6 +1,6 @@
 // Judges whether a correction lowers the squared error by more than luck would.
 import ./cases { Case }
-import ./chance { Simulation }
+import ./chance { Simulation, exceeds }
 import ./correction { Correction }
 import ./scores { squared_error }
 
@@ -51,5 +51,5 @@ fn verdict(gain: F64, stakes: [Stake], simulation: Simulation) -> Verdict {
   })
 
   (low, high) = simulation.limits(lucky_gains)
-  if gain > high { :helps } else if gain < low { :hurts } else { :unclear }
+  if exceeds(gain, high) { :helps } else if exceeds(low, gain) { :hurts } else { :unclear }
 }

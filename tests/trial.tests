@@ -1,4 +1,5 @@
 import calibration { Case, InvalidOptions, Options, Verdict, fit_correction }
+import random
 import ./samples { drawn, repeated }
 
 fn verdict(fitting: [Case], judging: [Case]) -> Verdict {
@@ -18,6 +19,14 @@ test verdict_for_hits {
   75 => :unclear
   82 => :unclear
   86 => :hurts
+}
+
+test "a gain that ties with luck's limit is unclear, in whatever order the cases come" {
+  // If each has a 75% chance, fewer than 5 of 10 happen 2.0% of the time, and fewer than 6, 7.8%.
+  var judging = repeated(0.9, 5, 10), rng = random.new(each(0..20))
+  rng.shuffle(edit judging)
+  options = Options { hold_out: :last(10), significance: 0.1 }
+  expect fit_correction(repeated(0.9, 6, 10) + judging, options).trial.verdict == :unclear
 }
 
 test "a few lucky cases settle nothing, however heavy they are" {

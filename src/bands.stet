@@ -1,0 +1,46 @@
+// Shows where chance alone could put the reliability curve, if every prediction were right.
+import ./cases { Case }
+import ./chance { Simulation }
+import ./pools { Pool }
+
+// Bands are given at each hundredth of the scale and each hundredth of the cases, which is enough
+// to draw them. One for every case would take memory for cases times rounds.
+const steps = 100.0
+
+// `frequency` is the real curve's height at `prediction`, and chance explains `low` to `high`.
+// Each band stands alone, so even an honest curve is likely to be outside a few of them.
+pub data Band { prediction: F64, frequency: F64, low: F64, high: F64 }
+
+// Returns the predictions that get a band, in rising order. They don't depend on the outcomes.
+pub fn choose_points(sorted: [Case]) -> List<F64> {
+  var points = List<F64>(), last_step = (-1.0, -1.0)
+  for at, case in sorted {
+    if points.last() == case.prediction { continue }
+    step = ((case.prediction * steps).round(), (F64(at) / F64(sorted.size) * steps).floor())
+    if step != last_step or case.prediction == sorted[sorted.size - 1].prediction {
+      points.push(case.prediction)
+      last_step = step
+    }
+  }
+
+  points
+}
+
+// Returns the curve's height at each point. Each has to be the prediction of one of its cases.
+pub fn heights(curve: [Pool], points: [F64]) -> List<F64> {
+  points.map(point => F64(curve[curve.partition_point(pool => pool.highest < point)].frequency))
+}
+
+// `simulated` has the heights of each round's curve.
+pub fn bands(
+  points: [F64],
+  curve: [Pool],
+  simulated: [List<F64>],
+  simulation: Simulation,
+) -> List<Band> {
+  real = heights(curve, points)
+  List.filled_by(points.size, at => {
+    (low, high) = simulation.limits(simulated.map(round => round[at]))
+    Band { prediction: points[at], frequency: real[at], low, high }
+  })
+}

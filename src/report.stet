@@ -1,0 +1,53 @@
+// Sets the real outcomes beside simulated ones in which every prediction is right.
+import random
+import ./bands { Band }
+import ./cases as input { Case }
+import ./chance { Simulation }
+import ./fitting { TestedCorrection }
+import ./options { InvalidOptions, Options }
+import ./pools { Pool }
+import ./scores { Scores }
+
+pub data Report {
+  curve: List<Pool>,
+  scores: Scores,
+  // How often chance alone gives honest predictions at least this much miscalibration.
+  miscalibration_p_value: F64,
+  bands: List<Band>,
+  fitted: TestedCorrection,
+}
+
+// What is kept from one set of simulated outcomes.
+data Round { heights: List<F64>, miscalibration: F64 }
+
+// The cases have to be valid.
+pub fn report(cases: [Case], options: Options) -> Report fails InvalidOptions {
+  simulation = Simulation(options)
+  fitted = fitting.fit_and_judge(cases, options)
+  sorted = input.in_prediction_order(cases)
+  curve = pools.pool_sorted(sorted)
+  real = scores.score(sorted, curve)
+  points = bands.choose_points(sorted)
+  rounds = simulation.run(:honest_outcomes, (edit rng) => play_round(sorted, points, edit rng))
+
+  Report {
+    curve,
+    scores: real,
+    miscalibration_p_value: chance.p_value(
+      real.miscalibration,
+      rounds.map(round => round.miscalibration),
+    ),
+    bands: bands.bands(points, curve, rounds.map(round => round.heights), simulation),
+    fitted,
+  }
+}
+
+fn play_round(sorted: [Case], points: [F64], edit rng: random.Rng) -> Round {
+  var redrawn = copy sorted
+  for edit case in redrawn { case.happened = rng.chance(case.prediction) }
+  curve = pools.pool_sorted(redrawn)
+  Round {
+    heights: bands.heights(curve, points),
+    miscalibration: scores.score(redrawn, curve).miscalibration,
+  }
+}
