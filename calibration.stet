@@ -8,6 +8,7 @@ import ./src/correction as correcting
 import ./src/fitting
 import ./src/options as choices
 import ./src/pools as pooling
+import ./src/ranges
 import ./src/report as reporting
 import ./src/scores as scoring
 import ./src/trial
@@ -27,6 +28,7 @@ pub type Trial = trial.Trial
 pub type Verdict = trial.Verdict
 pub type Report = reporting.Report
 pub type Band = bands.Band
+pub type Range = ranges.Range
 pub type Options = choices.Options
 pub type HoldOut = choices.HoldOut
 pub type InvalidOptions = choices.InvalidOptions

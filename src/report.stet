@@ -6,6 +6,7 @@ import ./chance { Simulation }
 import ./fitting { TestedCorrection }
 import ./options { InvalidOptions, Options }
 import ./pools { Pool }
+import ./ranges { Range }
 import ./scores { Scores }
 
 pub data Report {
@@ -14,11 +15,15 @@ pub data Report {
   // How often chance alone gives honest predictions at least this much miscalibration.
   miscalibration_p_value: F64,
   bands: List<Band>,
+  // Where predictions are too close to certainty, and where they're wrong the other way. Honest
+  // predictions get a range of either kind no more often than the significance allows.
+  overconfident: List<Range>,
+  underconfident: List<Range>,
   fitted: TestedCorrection,
 }
 
 // What is kept from one set of simulated outcomes.
-data Round { heights: List<F64>, miscalibration: F64 }
+data Round { heights: List<F64>, miscalibration: F64, strongest_evidence: F64 }
 
 // The cases have to be valid.
 pub fn report(cases: [Case], options: Options) -> Report fails InvalidOptions {
@@ -29,6 +34,8 @@ pub fn report(cases: [Case], options: Options) -> Report fails InvalidOptions {
   real = scores.score(sorted, curve)
   points = bands.choose_points(sorted)
   rounds = simulation.run(:honest_outcomes, (edit rng) => play_round(sorted, points, edit rng))
+  strongest = rounds.map(round => round.strongest_evidence)
+  faults = ranges.find(sorted, curve, strongest, options.significance)
 
   Report {
     curve,
@@ -38,6 +45,8 @@ pub fn report(cases: [Case], options: Options) -> Report fails InvalidOptions {
       rounds.map(round => round.miscalibration),
     ),
     bands: bands.bands(points, curve, rounds.map(round => round.heights), simulation),
+    overconfident: faults.filter(range => range.is_overconfident()),
+    underconfident: faults.filter(range => not range.is_overconfident()),
     fitted,
   }
 }
@@ -49,5 +58,6 @@ fn play_round(sorted: [Case], points: [F64], edit rng: random.Rng) -> Round {
   Round {
     heights: bands.heights(curve, points),
     miscalibration: scores.score(redrawn, curve).miscalibration,
+    strongest_evidence: ranges.strongest_evidence(redrawn, curve),
   }
 }

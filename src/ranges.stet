@@ -1,0 +1,110 @@
+// Finds the ranges of predictions that are further from their outcomes than chance explains.
+//
+// The cases are cut into pieces where the curve steps, where it crosses the diagonal, and at one
+// half. A piece counts if its evidence beats the strongest piece anywhere in nearly all simulated
+// rounds. That allows for looking in many places, and for the outcomes having chosen the pieces.
+import ./cases { Case }
+import ./chance
+import ./pools { Pool }
+
+// The cases whose predictions are from `lowest` to `highest`, including both.
+pub data Range {
+  lowest: F64,
+  highest: F64,
+  count: Int,
+  // The weighted mean of their predictions, and the weighted share of them that happened.
+  stated: F64,
+  observed: F64,
+}
+
+type Side = unlikely | even | likely
+type Lean = too_low | exact | too_high
+
+// The sorted cases from `start` up to `end`.
+data Piece { start: Int, end: Int, side: Side, lean: Lean, evidence: F64 }
+
+fn side_of(prediction: F64) -> Side {
+  if prediction < 0.5 { :unlikely } else if prediction > 0.5 { :likely } else { :even }
+}
+
+fn Range.lean(self) -> Lean {
+  if @stated < @observed { :too_low } else if @stated > @observed { :too_high } else { :exact }
+}
+
+// Whether its predictions are closer to certainty than the outcomes justify.
+internal fn Range.is_overconfident(self) -> Bool {
+  (side_of(@lowest), @lean()) is (:unlikely, :too_low) | (:likely, :too_high)
+}
+
+// Returns the ranges in rising order. `simulated` has the strongest evidence of each round.
+pub fn find(sorted: [Case], curve: [Pool], simulated: [F64], significance: F64) -> List<Range> {
+  all_pieces = pieces(sorted, curve)
+  var ranges = List<Range>()
+
+  // A range runs across weaker pieces that lean the same way, so one fault isn't reported in bits.
+  for run in all_pieces.chunks_by(piece => (piece.side, piece.lean)) {
+    strong = run.filter(piece => chance.p_value(piece.evidence, simulated) <= significance)
+    if strong.is_empty() { continue }
+    ranges.push(summarize(sorted[strong[0].start..strong[strong.size - 1].end]))
+  }
+
+  ranges
+}
+
+pub fn strongest_evidence(sorted: [Case], curve: [Pool]) -> F64 {
+  pieces(sorted, curve).map(piece => piece.evidence).max() else panic("a curve has a pool")
+}
+
+fn pieces(sorted: [Case], curve: [Pool]) -> List<Piece> {
+  var found = List<Piece>(), start = 0
+  for pool in curve {
+    members = sorted[start..start + pool.count]
+    for part in members.chunks_by(
+      case => (case.prediction < pool.frequency, side_of(case.prediction))
+    ) {
+      range = summarize(part)
+      found.push(Piece {
+        start,
+        end: start + part.size,
+        side: side_of(range.lowest),
+        lean: range.lean(),
+        evidence: effective_count(part) * divergence(range.observed, range.stated),
+      })
+
+      start += part.size
+    }
+  }
+
+  found
+}
+
+fn summarize(sorted: [Case]) -> Range {
+  lowest = sorted[0].prediction
+  highest = sorted[sorted.size - 1].prediction
+  total = sorted.sum(case => case.weight)
+  mean = sorted.sum(case => case.weight / total * case.prediction)
+  Range {
+    lowest,
+    highest,
+    count: sorted.size,
+    // Rounding could otherwise take the mean of several ones above 1.
+    stated: mean.clamp(lowest, highest),
+    observed: sorted.sum(case => case.weight * F64(Int(case.happened))) / total,
+  }
+}
+
+// The number of equally weighted cases that would say as much as these do.
+fn effective_count(cases: [Case]) -> F64 {
+  total = cases.sum(case => case.weight)
+  1.0 / cases.sum(case => (case.weight / total).powi(2))
+}
+
+// The Kullback-Leibler divergence. Unlike a plain gap, it sees that 5% is far from 0.1%, and that
+// 55% is near 50%. It's infinite if something happened that was said to be impossible.
+fn divergence(observed: F64, stated: F64) -> F64 {
+  surprise(observed, stated) + surprise(1.0 - observed, 1.0 - stated)
+}
+
+fn surprise(observed: F64, stated: F64) -> F64 {
+  if observed == 0.0 { 0.0 } else { observed * (observed.ln() - stated.ln()) }
+}

@@ -1,0 +1,116 @@
+import calibration { Case, Options, Range, check }
+import ./samples { Samples, WildSamples, cases_of, drawn, hit, miss, repeated, wild_cases_of }
+
+const quick = Options { rounds: 199 }
+
+fn spans(ranges: [Range]) -> List<(F64, F64)> { ranges.map(range => (range.lowest, range.highest)) }
+
+test "ranges say what was stated and what happened" {
+  report = check(repeated(0.1, 30, 100) + repeated(0.5, 50, 100) + repeated(0.9, 70, 100), quick)
+  expect report.overconfident == [
+    Range { lowest: 0.1, highest: 0.1, count: 100, stated: 0.1, observed: 0.3 },
+    Range { lowest: 0.9, highest: 0.9, count: 100, stated: 0.9, observed: 0.7 },
+  ]
+
+  expect report.underconfident.is_empty()
+}
+
+test "timid predictions aren't called overconfident" {
+  report = check(repeated(0.4, 10, 100) + repeated(0.5, 80, 100) + repeated(0.6, 90, 100), quick)
+  expect report.overconfident.is_empty()
+  expect spans(report.underconfident) == [(0.4, 0.4), (0.5, 0.5), (0.6, 0.6)]
+}
+
+test "the same gap in a few cases is put down to chance" {
+  expect check(repeated(0.9, 4, 5) + repeated(0.1, 1, 5), quick).overconfident.is_empty()
+}
+
+test "bold guesses are overconfident at both ends, though their one pool is right on average" {
+  report = check(repeated(0.1, 50, 100) + repeated(0.9, 50, 100), quick)
+  expect report.curve.size == 1
+  expect spans(report.overconfident) == [(0.1, 0.1), (0.9, 0.9)]
+}
+
+test "a pool is cut where it crosses the diagonal" {
+  report = check(repeated(0.6, 320, 400) + repeated(0.95, 320, 400), quick)
+  expect spans(report.underconfident) == [(0.6, 0.6)]
+    and spans(report.overconfident) == [(0.95, 0.95)]
+}
+
+test "a small fault near zero isn't drowned by many honest cases" {
+  report = check(repeated(0.001, 5, 100) + repeated(0.3, 601, 2000), quick)
+  expect spans(report.overconfident) == [(0.001, 0.001)]
+}
+
+test "one impossible event is enough" {
+  expect spans(check([hit(0.0), miss(0.0), hit(0.8)], quick).overconfident) == [(0.0, 0.0)]
+}
+
+test "a range bridges a weak piece only if it leans the same way" {
+  low = repeated(0.7, 110, 200)
+  high = repeated(0.95, 170, 200)
+  expect spans(check(low + repeated(0.8, 3, 4) + high, quick).overconfident) == [(0.7, 0.95)]
+  expect spans(check(low + repeated(0.72, 3, 4) + high, quick).overconfident)
+    == [(0.7, 0.7), (0.95, 0.95)]
+}
+
+test "one heavy miss isn't evidence, but many light ones are" {
+  expect check(repeated(0.8, 80, 100) + [miss(0.8, 500.0)], quick).overconfident.is_empty()
+  light = repeated(0.8, 50, 100).map(case => Case { ..case, weight: 1e-300 })
+  expect spans(check(light + repeated(0.2, 20, 100), quick).overconfident) == [(0.8, 0.8)]
+}
+
+test "exaggerated predictions are caught on both sides, and corrected" {
+  cases =
+    drawn(each(0..3), 8000, chance => chance.powi(3) / (chance.powi(3) + (1.0 - chance).powi(3)))
+  report = check(cases, quick)
+  expect report.overconfident.any(range => range.lowest <= 0.02 <= range.highest)
+  expect report.overconfident.any(range => range.lowest <= 0.98 <= range.highest)
+  expect report.underconfident.is_empty() and report.fitted.trial.verdict == :helps
+  expect report.fitted.correction.apply(0.964).is_near(0.75, 0.1)
+}
+
+test "honest predictions get a range about as often as the significance allows" {
+  var accused = 0
+  for seed in 0..400 {
+    report =
+      check(drawn(seed, 60, chance => chance), Options { significance: 0.1, rounds: 19, seed })
+    if report.overconfident.size + report.underconfident.size > 0 { accused += 1 }
+  }
+
+  expect 22 <= accused <= 58  // 40, give or take three standard deviations
+}
+
+fn expect_true_ranges(cases: [Case]) {
+  report = check(cases, Options { significance: 0.5, rounds: 9 })
+  all = (report.overconfident + report.underconfident).sorted_by(range => range.lowest)
+  for at, range in all {
+    expect at == 0 or all[at - 1].highest < range.lowest
+    members = cases.filter(case => range.lowest <= case.prediction <= range.highest)
+    total = members.sum(case => case.weight)
+    expect range.count == members.size
+    expect range.stated.is_near(members.sum(case => case.weight / total * case.prediction), 1e-14)
+    expect range.observed.is_near(
+      members.filter(case => case.happened).sum(case => case.weight) / total,
+      1e-14,
+    )
+  }
+
+  for range in report.overconfident {
+    expect (range.lowest > 0.5 and range.observed < range.stated)
+      or (range.highest < 0.5 and range.observed > range.stated)
+  }
+
+  for range in report.underconfident {
+    expect (range.lowest >= 0.5 and range.observed > range.stated)
+      or (range.highest <= 0.5 and range.observed < range.stated)
+  }
+}
+
+test "ranges don't overlap, and describe their cases" (samples: Samples) {
+  expect_true_ranges(cases_of(samples))
+}
+
+test "that holds for extreme numbers too" (samples: WildSamples) {
+  expect_true_ranges(wild_cases_of(samples))
+}
