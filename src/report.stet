@@ -52,8 +52,7 @@ pub fn report(cases: [Case], options: Options) -> Report fails InvalidOptions {
 }
 
 fn play_round(sorted: [Case], points: [F64], edit rng: random.Rng) -> Round {
-  var redrawn = copy sorted
-  for edit case in redrawn { case.happened = rng.chance(case.prediction) }
+  redrawn = sorted.map(case => Case { ..case, happened: rng.chance(case.prediction) })
   curve = pools.pool_sorted(redrawn)
   Round {
     heights: bands.heights(curve, points),
