@@ -29,6 +29,9 @@ NotAProbability is Shown {
 
 // Restores a correction from its `rows`, for a program that has saved them.
 pub fn Correction.from_rows(take rows: List<Row>) -> Correction fails InvalidRows {
+  claim succeeds == are_in_order(old rows)
+  claim if succeeds { identical(result.rows, old rows) }
+
   if rows.is_empty() { fail :empty }
   for at, row in rows {
     if row.lowest > row.highest { fail :out_of_order(at) }
@@ -41,6 +44,12 @@ pub fn Correction.from_rows(take rows: List<Row>) -> Correction fails InvalidRow
 }
 
 pub fn Correction.apply(self, prediction: F64) -> F64 fails NotAProbability {
+  claim succeeds == (0.0 <= prediction <= 1.0)
+  claim if succeeds { 0.0 <= result <= 1.0 }
+  claim every row in @rows {
+    if row.lowest <= prediction <= row.highest { succeeds and result == row.corrected }
+  }
+
   if not (0.0 <= prediction <= 1.0) { fail NotAProbability {} }
   @look_up(prediction)
 }
@@ -53,10 +62,39 @@ internal fn Correction.look_up(self, prediction: Probability) -> F64 {
 }
 
 fn interpolate(below: Row, above: Row, prediction: Probability) -> F64 {
+  require below.highest < prediction < above.lowest, below.corrected <= above.corrected
+  claim below.corrected <= result <= above.corrected
+
   progress = (prediction - below.highest) / (above.lowest - below.highest)
 
   // Rounding could take the line just past the upper row, and so reverse two predictions.
   min(below.corrected + (above.corrected - below.corrected) * progress, above.corrected)
+}
+
+pub proof fn keeps_order(correction: Correction, lower: F64, higher: F64) {
+  require 0.0 <= lower <= higher <= 1.0
+  claim correction.apply(lower) <= correction.apply(higher)
+
+  at = correction.rows.partition_point(row => row.highest < lower)
+  if 0 < at < correction.rows.size and higher < correction.rows[at].lowest {
+    line_rises(correction.rows[at - 1], correction.rows[at], lower, higher)
+  }
+}
+
+// Each step rounds, but none of them reverses two numbers.
+proof fn line_rises(below: Row, above: Row, lower: Probability, higher: Probability) {
+  require below.highest < lower <= higher < above.lowest, below.corrected <= above.corrected
+  claim interpolate(below, above, lower) <= interpolate(below, above, higher)
+
+  width = above.lowest - below.highest
+  rise = above.corrected - below.corrected
+  prove 0.0 < width <= 1.0 and 0.0 <= rise <= 1.0
+  prove 0.0 <= lower - below.highest <= higher - below.highest <= width
+  first = (lower - below.highest) / width
+  second = (higher - below.highest) / width
+  prove 0.0 <= first <= second <= 1.0
+  prove 0.0 <= rise * first <= rise * second <= 1.0
+  prove below.corrected + rise * first <= below.corrected + rise * second
 }
 
 pub spec fn are_in_order(rows: [Row]) -> Bool {
