@@ -37,12 +37,19 @@ pub type InvalidOptions = choices.InvalidOptions
 // if you need just the curve, the scores or the correction, call the function for that.
 pub fn check(cases: [Case], options: Options = Options {}) -> Report
     fails InvalidCases | InvalidOptions {
+  claim if succeeds {
+    pooling.rises(result.curve) and pooling.partitions(result.curve, cases)
+  }
+
   input.validate(cases)
   reporting.report(cases, options)
 }
 
 // Returns how often the events happened, by prediction, as pools whose frequencies rise.
 pub fn reliability_curve(cases: [Case]) -> List<Pool> fails InvalidCases {
+  claim succeeds == (cases.size > 0 and input.are_valid(cases))
+  claim if succeeds { pooling.rises(result) and pooling.partitions(result, cases) }
+
   input.validate(cases)
   pooling.pool_sorted(input.in_prediction_order(cases))
 }

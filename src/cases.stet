@@ -32,10 +32,21 @@ pub fn validate(cases: [Case]) fails InvalidCases {
   }
 }
 
-pub fn in_prediction_order(cases: [Case]) -> List<Case> { cases.sorted_by(case => case.prediction) }
+pub fn in_prediction_order(cases: [Case]) -> List<Case> {
+  proved require are_valid(cases)
+  claim is_permutation(result, cases) and is_in_order(result)
+
+  cases.sorted_by(case => case.prediction)
+}
 
 pub spec fn are_valid(cases: [Case]) -> Bool {
   every case in cases {
     0.0 <= case.prediction <= 1.0 and 0.0 < case.weight <= max_weight
+  }
+}
+
+pub spec fn is_in_order(cases: [Case]) -> Bool {
+  every j in 0..cases.size {
+    every i in 0..=j { cases[i].prediction <= cases[j].prediction }
   }
 }

@@ -14,8 +14,9 @@ pub data TestedCorrection {
   is_held_out: List<Bool>,
 }
 
-// The cases have to be valid.
 pub fn fit_and_judge(cases: [Case], options: Options) -> TestedCorrection fails InvalidOptions {
+  proved require input.are_valid(cases)
+
   simulation = chance.Simulation(options)
   is_held_out = choose_held_out(cases.size, options)
   correction = fit(select(cases, is_held_out, false))
@@ -47,6 +48,7 @@ fn choose_held_out(total: Size, options: Options) -> List<Bool> fails InvalidOpt
 
 fn select(cases: [Case], is_held_out: [Bool], wanted: Bool) -> List<Case> {
   require is_held_out.size == cases.size
+  claim if input.are_valid(cases) { input.are_valid(result) }
 
   var selected = List<Case>()
   for at, case in cases {
@@ -57,6 +59,8 @@ fn select(cases: [Case], is_held_out: [Bool], wanted: Bool) -> List<Case> {
 }
 
 fn fit(cases: [Case]) -> Correction {
+  proved require input.are_valid(cases)
+
   curve = pools.without_certainty(pools.pool_sorted(input.in_prediction_order(cases)))
   Correction.from_rows(curve.map(row_of)) catch _ { panic("a curve's pools are in rising order") }
 }

@@ -1,6 +1,6 @@
 // Pools neighboring predictions until their frequencies rise. This is the pool-adjacent-violators
 // algorithm, and of all the curves that never fall, it finds the one with the least squared error.
-import ./cases { Case, Probability }
+import ./cases { Case, Probability, is_in_order }
 
 // All the cases whose predictions are from `lowest` to `highest`, including both.
 pub data Pool {
@@ -39,8 +39,25 @@ fn joined(lower: Pool, upper: Pool) -> Pool {
 
 // Adds a pool at the top of a rising curve, and joins it with those below until the curve rises.
 fn push_rising(edit pools: List<Pool>, pool: Pool) {
+  proved require rises(pools) and fits_above(pools, pool)
+  claim rises(pools) and pools.size > 0 and pools[pools.size - 1].highest == pool.highest
+  claim every sorted: List<Case>, end: Size {
+    if tiles(old pools, sorted, end - pool.count) and spans(pool, sorted, end) {
+      tiles(pools, sorted, end)
+    }
+  }
+
   var top = pool
   while pools.last() is some(below) and below.frequency >= top.frequency {
+    invariant rises(pools) and fits_above(pools, top) and top.highest == pool.highest
+    invariant every sorted: List<Case>, end: Size {
+      if tiles(old pools, sorted, end - pool.count) and spans(pool, sorted, end) {
+        tiles(pools, sorted, end - top.count) and spans(top, sorted, end)
+      }
+    }
+
+    decreases pools.size
+
     top = joined(below, top)
     _ = pools.pop()
   }
@@ -51,11 +68,16 @@ fn push_rising(edit pools: List<Pool>, pool: Pool) {
 // Returns the reliability curve of valid cases that are in the order of their predictions.
 pub fn pool_sorted(sorted: [Case]) -> List<Pool> {
   require sorted.size > 0
+  proved require is_in_order(sorted)
+  claim rises(result) and partitions(result, sorted)
 
   // Equal predictions are gathered before they meet the curve, because a join is never undone, and
   // the first few of them could cause one that all of them together wouldn't.
   var pools = List<Pool>(), tied = Pool.of(sorted[0])
   for at in 1..sorted.size {
+    invariant rises(pools) and fits_above(pools, tied)
+    invariant tiles(pools, sorted, at - tied.count) and spans(tied, sorted, at)
+
     next = Pool.of(sorted[at])
     if next.lowest == tied.highest {
       tied = joined(tied, next)
@@ -66,6 +88,7 @@ pub fn pool_sorted(sorted: [Case]) -> List<Pool> {
   }
 
   push_rising(edit pools, tied)
+  proof tiles_partition(pools, sorted, sorted.size)
   pools
 }
 
@@ -73,8 +96,17 @@ pub fn pool_sorted(sorted: [Case]) -> List<Pool> {
 // Taken as a forecast, that would be overconfident itself, so each of those pools gets one
 // imaginary case, of its average weight, that went the other way.
 pub fn without_certainty(curve: [Pool]) -> List<Pool> {
+  proved require rises(curve)
+  claim rises(result) and (result.size > 0) == (curve.size > 0)
+
   var pools = List<Pool>()
-  for pool in curve { push_rising(edit pools, doubted(pool)) }
+  for at, pool in curve {
+    invariant rises(pools) and (pools.size > 0) == (at > 0)
+    invariant at == 0 or pools[pools.size - 1].highest == curve[at - 1].highest
+
+    push_rising(edit pools, doubted(pool))
+  }
+
   pools
 }
 
@@ -84,4 +116,59 @@ fn doubted(pool: Pool) -> Pool {
   weight = pool.weight + extra
   happened_weight = pool.happened_weight + if pool.frequency == 0.0 { extra } else { 0.0 }
   Pool { ..pool, weight, happened_weight, frequency: happened_weight / weight }
+}
+
+pub spec fn Pool.covers(self, prediction: F64) -> Bool { @lowest <= prediction <= @highest }
+
+// Each pool's predictions, and its frequency, are above those of all the pools before it.
+pub spec fn rises(pools: [Pool]) -> Bool {
+  (every pool in pools { pool.lowest <= pool.highest }) and every j in 0..pools.size {
+    every i in 0..j {
+      pools[i].highest < pools[j].lowest and pools[i].frequency < pools[j].frequency
+    }
+  }
+}
+
+spec fn fits_above(pools: [Pool], top: Pool) -> Bool {
+  top.lowest <= top.highest and every pool in pools { pool.highest < top.lowest }
+}
+
+// The pool is made of the cases that come just before `end`.
+spec fn spans(pool: Pool, sorted: [Case], end: Int) -> Bool {
+  1 <= pool.count <= end <= sorted.size
+    and pool.lowest == sorted[end - pool.count].prediction
+    and pool.highest == sorted[end - 1].prediction
+}
+
+// The pools, one after another, are made of all the cases before `end`.
+spec fn tiles(pools: [Pool], sorted: [Case], end: Int) -> Bool {
+  top = pools.last() else return end == 0
+  spans(top, sorted, end) and tiles(pools[..pools.size - 1], sorted, end - top.count)
+}
+
+// Each case is in exactly one pool, and each pool counts just the cases that are in it.
+pub spec fn partitions(pools: [Pool], cases: [Case]) -> Bool {
+  (every case in cases { pools.count(pool => pool.covers(case.prediction)) == 1 })
+    and every pool in pools {
+      pool.count > 0 and pool.count == cases.count(case => pool.covers(case.prediction))
+    }
+}
+
+proof fn tiles_partition(pools: [Pool], sorted: [Case], end: Int) {
+  require rises(pools), is_in_order(sorted), tiles(pools, sorted, end)
+  claim 0 <= end <= sorted.size and partitions(pools, sorted[..end])
+
+  top = pools.last() else return
+  rest = pools[..pools.size - 1]
+  start = end - top.count
+  tiles_partition(rest, sorted, start)
+  prove every case in sorted[..start] { case.prediction < top.lowest }
+  prove every case in sorted[start..end] { top.covers(case.prediction) }
+  prove sorted[..start].count(case => top.covers(case.prediction)) == 0
+  prove sorted[start..end].count(case => top.covers(case.prediction)) == top.count
+  prove every pool in rest {
+    sorted[start..end].count(case => pool.covers(case.prediction)) == 0
+  }
+
+  prove every case in sorted[start..end] { rest.count(pool => pool.covers(case.prediction)) == 0 }
 }

@@ -25,8 +25,12 @@ pub data Report {
 // What is kept from one set of simulated outcomes.
 data Round { heights: List<F64>, miscalibration: F64, strongest_evidence: F64 }
 
-// The cases have to be valid.
 pub fn report(cases: [Case], options: Options) -> Report fails InvalidOptions {
+  proved require input.are_valid(cases)
+  claim if succeeds {
+    pools.rises(result.curve) and pools.partitions(result.curve, cases)
+  }
+
   simulation = Simulation(options)
   fitted = fitting.fit_and_judge(cases, options)
   sorted = input.in_prediction_order(cases)
@@ -52,6 +56,8 @@ pub fn report(cases: [Case], options: Options) -> Report fails InvalidOptions {
 }
 
 fn play_round(sorted: [Case], points: [F64], edit rng: random.Rng) -> Round {
+  proved require input.is_in_order(sorted)
+
   redrawn = sorted.map(case => Case { ..case, happened: rng.chance(case.prediction) })
   curve = pools.pool_sorted(redrawn)
   Round {
