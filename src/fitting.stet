@@ -16,6 +16,7 @@ pub data TestedCorrection {
 
 pub fn fit_and_judge(cases: [Case], options: Options) -> TestedCorrection fails InvalidOptions {
   proved require input.are_valid(cases)
+  claim if succeeds { result.is_held_out.size == cases.size }
 
   simulation = chance.Simulation(options)
   is_held_out = choose_held_out(cases.size, options)
@@ -48,10 +49,13 @@ fn choose_held_out(total: Size, options: Options) -> List<Bool> fails InvalidOpt
 
 fn select(cases: [Case], is_held_out: [Bool], wanted: Bool) -> List<Case> {
   require is_held_out.size == cases.size
+  claim identical(result, side(cases, is_held_out, wanted, cases.size))
   claim if input.are_valid(cases) { input.are_valid(result) }
 
   var selected = List<Case>()
   for at, case in cases {
+    invariant identical(selected, side(cases, is_held_out, wanted, at))
+
     if is_held_out[at] == wanted { selected.push(case) }
   }
 
@@ -67,4 +71,11 @@ fn fit(cases: [Case]) -> Correction {
 
 fn row_of(pool: Pool) -> Row {
   Row { lowest: pool.lowest, highest: pool.highest, corrected: pool.frequency }
+}
+
+// The cases before `end` that are held out, or those that aren't.
+pub spec fn side(cases: [Case], is_held_out: [Bool], wanted: Bool, end: Int) -> [Case] {
+  if not (0 < end <= min(cases.size, is_held_out.size)) { return [] }
+  before = side(cases, is_held_out, wanted, end - 1)
+  if is_held_out[end - 1] == wanted { before + [cases[end - 1]] } else { before }
 }

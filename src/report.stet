@@ -31,6 +31,10 @@ pub fn report(cases: [Case], options: Options) -> Report fails InvalidOptions {
     pools.rises(result.curve) and pools.partitions(result.curve, cases)
   }
 
+  claim if succeeds {
+    identical(result.fitted, fitting.fit_and_judge(cases, options))
+  }
+
   simulation = Simulation(options)
   fitted = fitting.fit_and_judge(cases, options)
   sorted = input.in_prediction_order(cases)

@@ -1,0 +1,45 @@
+// Laws about two calls. This file is only here for its proofs, and users can't import it.
+import ./calibration { Case, Options, fit_correction }
+import ./src/fitting { side }
+
+// Cases that are used to judge a correction never help to fit it.
+pub proof fn held_out_cases_never_help_to_fit(a: [Case], b: [Case], options: Options) {
+  require a.size == b.size
+
+  claim if fit_correction(a, options) returns first and fit_correction(b, options) returns second {
+    first.is_held_out == second.is_held_out
+  }
+
+  claim if fit_correction(a, options) returns first and fit_correction(b, options) returns second {
+    if agree(a, b, first.is_held_out, false) { identical(first.correction, second.correction) }
+  }
+
+  if fit_correction(a, options) returns first { same_side(a, b, first.is_held_out, false, a.size) }
+}
+
+// The cases that fit a correction reach its trial only through the correction itself.
+pub proof fn only_held_out_cases_judge(a: [Case], b: [Case], options: Options) {
+  require a.size == b.size
+
+  claim if fit_correction(a, options) returns first and fit_correction(b, options) returns second {
+    if agree(a, b, first.is_held_out, true) and identical(first.correction, second.correction) {
+      identical(first.trial, second.trial)
+    }
+  }
+
+  if fit_correction(a, options) returns first { same_side(a, b, first.is_held_out, true, a.size) }
+}
+
+// The two lists have the same held-out cases, or the same other cases.
+spec fn agree(a: [Case], b: [Case], is_held_out: [Bool], wanted: Bool) -> Bool {
+  a.size == b.size == is_held_out.size
+    and every at in 0..a.size { is_held_out[at] != wanted or identical(a[at], b[at]) }
+}
+
+proof fn same_side(a: [Case], b: [Case], is_held_out: [Bool], wanted: Bool, end: Int) {
+  claim if agree(a, b, is_held_out, wanted) {
+    identical(side(a, is_held_out, wanted, end), side(b, is_held_out, wanted, end))
+  }
+
+  if end > 0 { same_side(a, b, is_held_out, wanted, end - 1) }
+}
