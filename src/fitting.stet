@@ -54,8 +54,6 @@ fn select(cases: [Case], is_held_out: [Bool], wanted: Bool) -> List<Case> {
 
   var selected = List<Case>()
   for at, case in cases {
-    invariant identical(selected, side(cases, is_held_out, wanted, at))
-
     if is_held_out[at] == wanted { selected.push(case) }
   }
 

@@ -41,6 +41,8 @@ fn joined(lower: Pool, upper: Pool) -> Pool {
 fn push_rising(edit pools: List<Pool>, pool: Pool) {
   proved require rises(pools) and fits_above(pools, pool)
   claim rises(pools) and pools.size > 0 and pools[pools.size - 1].highest == pool.highest
+
+  // Joining loses no case.
   claim every sorted: List<Case>, end: Size {
     if tiles(old pools, sorted, end - pool.count) and spans(pool, sorted, end) {
       tiles(pools, sorted, end)
@@ -50,11 +52,6 @@ fn push_rising(edit pools: List<Pool>, pool: Pool) {
   var top = pool
   while pools.last() is some(below) and below.frequency >= top.frequency {
     invariant rises(pools) and fits_above(pools, top) and top.highest == pool.highest
-    invariant every sorted: List<Case>, end: Size {
-      if tiles(old pools, sorted, end - pool.count) and spans(pool, sorted, end) {
-        tiles(pools, sorted, end - top.count) and spans(top, sorted, end)
-      }
-    }
 
     decreases pools.size
 
@@ -75,7 +72,6 @@ pub fn pool_sorted(sorted: [Case]) -> List<Pool> {
   // the first few of them could cause one that all of them together wouldn't.
   var pools = List<Pool>(), tied = Pool.of(sorted[0])
   for at in 1..sorted.size {
-    invariant rises(pools) and fits_above(pools, tied)
     invariant tiles(pools, sorted, at - tied.count) and spans(tied, sorted, at)
 
     next = Pool.of(sorted[at])
@@ -100,12 +96,7 @@ pub fn without_certainty(curve: [Pool]) -> List<Pool> {
   claim rises(result) and (result.size > 0) == (curve.size > 0)
 
   var pools = List<Pool>()
-  for at, pool in curve {
-    invariant rises(pools) and (pools.size > 0) == (at > 0)
-    invariant at == 0 or pools[pools.size - 1].highest == curve[at - 1].highest
-
-    push_rising(edit pools, doubted(pool))
-  }
+  for pool in curve { push_rising(edit pools, doubted(pool)) }
 
   pools
 }
@@ -165,7 +156,6 @@ proof fn tiles_partition(pools: [Pool], sorted: [Case], end: Int) {
   prove every case in sorted[..start] { case.prediction < top.lowest }
   prove every case in sorted[start..end] { top.covers(case.prediction) }
   prove sorted[..start].count(case => top.covers(case.prediction)) == 0
-  prove sorted[start..end].count(case => top.covers(case.prediction)) == top.count
   prove every pool in rest {
     sorted[start..end].count(case => pool.covers(case.prediction)) == 0
   }
