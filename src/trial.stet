@@ -19,6 +19,9 @@ fn Stake.gain(self, happened: Bool) -> F64 {
 
 // The cases have to be valid.
 pub fn judge(correction: Correction, cases: [Case], simulation: Simulation) -> Trial {
+  claim if result.verdict == :helps { result.error_after < result.error_before }
+  claim if result.verdict == :hurts { result.error_after > result.error_before }
+
   total = cases.sum(case => case.weight)
   var error_before = 0.0, error_after = 0.0, gain = 0.0, stakes = List<Stake>()
   for case in cases {
@@ -38,18 +41,28 @@ pub fn judge(correction: Correction, cases: [Case], simulation: Simulation) -> T
     stakes.push(stake)
   }
 
-  Trial { count: cases.size, error_before, error_after, verdict: verdict(gain, stakes, simulation) }
+  // With rare events, both of luck's limits can be on one side of zero, so passing one isn't
+  // enough.
+  (low, high) = limits_of_luck(stakes, simulation)
+  verdict: Verdict = if error_after < error_before and exceeds(gain, high) {
+    :helps
+  } else if error_after > error_before and exceeds(low, gain) {
+    :hurts
+  } else {
+    :unclear
+  }
+
+  Trial { count: cases.size, error_before, error_after, verdict }
 }
 
 // Two predictions are equally good if the true chance is halfway between them. So outcomes that are
 // drawn at that chance show how much a correction can gain or lose by luck.
-fn verdict(gain: F64, stakes: [Stake], simulation: Simulation) -> Verdict {
+fn limits_of_luck(stakes: [Stake], simulation: Simulation) -> (F64, F64) {
   lucky_gains = simulation.run(:trial, (edit rng) => {
     var lucky_gain = 0.0
     for stake in stakes { lucky_gain += stake.gain(rng.chance(stake.break_even)) }
     lucky_gain
   })
 
-  (low, high) = simulation.limits(lucky_gains)
-  if exceeds(gain, high) { :helps } else if exceeds(low, gain) { :hurts } else { :unclear }
+  simulation.limits(lucky_gains)
 }

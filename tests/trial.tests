@@ -1,6 +1,6 @@
 import calibration { Case, InvalidOptions, Options, Verdict, fit_correction }
 import random
-import ./samples { drawn, repeated }
+import ./samples { drawn, hit, miss, repeated }
 
 fn verdict(fitting: [Case], judging: [Case]) -> Verdict {
   fit_correction(fitting + judging, Options { hold_out: :last(judging.size) }).trial.verdict
@@ -32,6 +32,19 @@ test "a gain that ties with luck's limit is unclear, in whatever order the cases
 test "a few lucky cases settle nothing, however heavy they are" {
   judging = repeated(0.9, 0, 2).map(case => Case { ..case, weight: 1000.0 })
   expect verdict(repeated(0.9, 6, 10), judging) == :unclear
+}
+
+test "a correction that lowered the error is never said to hurt" {
+  // Luck nearly always gives two misses, so even a light hit takes the gain below luck's limit.
+  judging = [miss(0.01, 1e3), hit(0.01)]
+  trial = fit_correction(repeated(0.01, 1, 1000) + judging, Options { hold_out: :last(2) }).trial
+  expect trial.error_after < trial.error_before and trial.verdict == :unclear
+}
+
+test "a correction that raised the error is never said to help" {
+  judging = [miss(0.001, 1e3), hit(0.001)]
+  trial = fit_correction(repeated(0.001, 1, 100) + judging, Options { hold_out: :last(2) }).trial
+  expect trial.error_after > trial.error_before and trial.verdict == :unclear
 }
 
 test "a correction that changes nothing neither helps nor hurts" {
