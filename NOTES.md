@@ -16,5 +16,19 @@
    negative.
 4. The correction never reverses the order of two predictions, or leaves the range from 0 to 1.
 5. Cases used to judge a correction never help to fit it.
-6. Honest predictions are called overconfident, or told that a correction helps, no more often than
-   the significance level allows.
+6. Honest predictions are called overconfident no more often than the significance level allows, and
+   the same goes for being told that a correction helps.
+
+## Other rules that a user would notice
+- The curve, the scores, the bands and the ranges use all the cases. Only the correction leaves the
+  held-out ones out, and it isn't fitted again afterward.
+- Where the fitted curve is exactly 0 or 1, the correction adds one imaginary case that went the
+  other way, so four hits out of four become 0.8. The curve in the report is left as it is.
+- Neighboring pools with equal frequencies are joined.
+- A range never crosses one half. Predictions of exactly one half that are off are underconfident,
+  whichever way they're off.
+- A range runs from its first to its last piece of strong evidence, and may include weaker pieces
+  that lean the same way. It describes its cases together, and not each prediction in it.
+- A held-out share is rounded to the nearest case, but leaves at least one case on each side. So
+  `check` and `fit_correction` refuse a single case.
+- A weight above 1e290 is refused, because a sum of such weights could overflow.

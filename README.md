@@ -1,2 +1,89 @@
 # calibration
-A Stet package that checks whether events given a 70% chance happen about that often.
+A Stet package that checks whether events given a 70% chance happen about that often. It separates
+overconfidence from a lack of insight, shows what chance alone could explain, and fits a correction.
+
+Add it with `stet add PATH/TO/THIS/FOLDER stats/calibration`, and then:
+
+```stet
+import stats/calibration { Case }
+
+fn main() {
+  // Of 200 flights that were given a 90% chance of delay, 140 were late. At 20%, 40 of 200 were.
+  var cases = List<Case>()
+  for n in 0..200 {
+    cases.push(Case { prediction: 0.9, happened: n < 140 })
+    cases.push(Case { prediction: 0.2, happened: n < 40, weight: 2.0 })  // A weight is optional.
+  }
+
+  report = calibration.check(cases)
+  for range in report.overconfident {
+    Console.print("said {range.stated}, but {range.observed} happened")
+  }
+
+  // Use the correction only if it did better on cases that it hadn't seen.
+  Console.print("verdict: {report.fitted.trial.verdict}")
+  if report.fitted.trial.verdict == :helps {
+    Console.print("0.9 should be {report.fitted.correction.apply(0.9).to_fixed(2)}")
+  }
+}
+```
+
+It prints:
+
+```text
+said 0.9, but 0.7 happened
+verdict: helps
+0.9 should be 0.71
+```
+
+demo/main.stet is a longer example, which prints a whole report.
+
+## The report
+| Field | What it holds |
+|-|-|
+| `curve` | The reliability curve: pools of neighboring predictions, each with how often its events happened. The data chooses the pools (by isotonic regression), so there are no bins to pick. |
+| `scores` | `squared_error` (the Brier score), which is `miscalibration - discrimination + uncertainty`. A correction can remove miscalibration. Low discrimination is a lack of insight, which none can mend. |
+| `miscalibration_p_value` | How often honest predictions would look at least this miscalibrated. |
+| `bands` | At up to about 200 predictions, the curve's `frequency`, and the `low` and `high` that chance could give it if every prediction were right. Each band stands alone, so an honest curve is often outside a few. |
+| `overconfident` | Ranges that are too high above 50%, or too low below it, each with what was `stated` and `observed`. Unlike the bands, they allow for having looked everywhere. |
+| `underconfident` | Ranges that are wrong the other way. |
+| `fitted.correction` | A table of `rows`, and `apply(prediction)`, which follows a straight line between rows and stays flat beyond them. To keep it, save the rows, and restore them with `Correction.from_rows`. |
+| `fitted.trial` | The error on the held-out cases before and after that table, and a `verdict` of `:helps`, `:unclear` or `:hurts`. `fitted.is_held_out` says which cases those were. |
+
+`reliability_curve(cases)`, `decompose(cases)` and `fit_correction(cases, options)` return just
+`curve`, `scores` and `fitted`. On a million cases and four cores, each takes under half a second,
+and `check` takes about 12 seconds and 110 MB (bench/main.stet). Its time is in proportion to cases
+times rounds.
+
+Predictions are from 0 to 1, and weights are above 0. A bad case makes the call fail with its
+position. A weight says how much one event matters, so enter ten events as ten cases. All that's
+said about chance assumes that the events are independent.
+
+## Options
+Pass them as in `calibration.check(cases, calibration.Options { hold_out: :last(100) })`.
+
+| Option | Default | Meaning |
+|-|-|-|
+| `hold_out` | `:random_share(0.25)` | The cases that judge the correction. `:last(n)` suits cases in the order of time. |
+| `significance` | 0.05 | How often chance may be mistaken for a finding. 0.05 gives 95% bands. |
+| `rounds` | 999 | How many sets of outcomes are simulated. It has to be at least 2 / significance - 1. |
+| `seed` | 0 | The same cases, options and seed always give the same report. |
+
+## What's proved
+These hold, with rounding, for every call that returns.
+- Every case is in exactly one pool, equal predictions share a pool, and each pool counts just its
+  own cases. Each pool's frequency is above the one before. `reliability_curve` refuses a list only
+  if it's empty or has a bad case.
+- A correction accepts every prediction from 0 to 1, never reverses the order of two, and never
+  leaves that range. That includes one that was restored from rows.
+- Which cases are held out depends only on their number and the options. Changing the held-out cases
+  can't change the correction, and the other cases affect the trial only through the correction.
+- The verdict is `:helps` only if the trial's error fell, and `:hurts` only if it rose.
+
+## What's only tested
+- That the frequencies are the best rising fit, against the textbook formula. That each is from 0 to
+  1 is checked at run time.
+- That the scores match their definitions, add up, and are never negative.
+- The correction's values, and the trial's errors.
+- The bands, the p-value, the ranges and the rest of the verdict, against binomial probabilities and
+  by counting false alarms on hundreds of sets of honest predictions.
