@@ -62,3 +62,8 @@ pub fn wild_cases_of(samples: [WildSample]) -> List<Case> {
     weight: wild_weights[Int(sample.weight) % wild_weights.size],
   })
 }
+
+// Returns the cases with every weight multiplied by `factor`.
+pub fn rescaled(cases: [Case], factor: F64) -> List<Case> {
+  cases.map(case => Case { ..case, weight: case.weight * factor })
+}

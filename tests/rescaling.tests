@@ -1,0 +1,59 @@
+// Only the ratios of weights count, though most weights and their sums are rounded.
+import calibration { Case, Options, check, fit_correction, reliability_curve }
+import ./samples { hit, miss, repeated, rescaled }
+
+const last_digits = 1e-15
+
+fn expect_one_pool(cases: [Case], lowest: F64, highest: F64, frequency: F64) {
+  curve = reliability_curve(cases)
+  expect curve.map(pool => (F64(pool.lowest), F64(pool.highest), pool.count))
+    == [(lowest, highest, cases.size)]
+  expect curve[0].frequency.is_near(frequency, last_digits)
+}
+
+test "neighbors with equal frequencies share a pool and a range, though their weights round" {
+  cases = rescaled(repeated(0.8, 12, 20) + repeated(0.9, 24, 40), each(1.0, 0.1))
+  expect_one_pool(cases, 0.8, 0.9, 0.6)
+
+  ranges = check(cases).overconfident
+  expect ranges.map(range => (range.lowest, range.highest, range.count)) == [(0.8, 0.9, 60)]
+  expect ranges[0].stated.is_near(13.0 / 15.0, last_digits)
+  expect ranges[0].observed.is_near(0.6, last_digits)
+}
+
+test "neighbors with equal frequencies share a row of the correction" {
+  cases = rescaled(repeated(0.3, 1, 2) + repeated(0.6, 3, 6) + [hit(0.5)], 0.1)
+  rows = fit_correction(cases, Options { hold_out: :last(1) }).correction.rows
+  expect rows.map(row => (F64(row.lowest), F64(row.highest))) == [(0.3, 0.6)]
+  expect rows[0].corrected.is_near(0.5, last_digits)
+}
+
+// Returns the cases with a weight of 0.7 for those that happened, and 0.1 for the others.
+fn favoring_hits(cases: [Case]) -> List<Case> {
+  cases.map(case => Case { ..case, weight: if case.happened { 0.7 } else { 0.1 } })
+}
+
+test "equal frequencies share a pool when the weights are unequal" {
+  expect_one_pool(favoring_hits(repeated(0.3, 1, 4) + repeated(0.6, 5, 20)), 0.3, 0.6, 0.7)
+}
+
+test "equal frequencies share a pool, however many weights were added up" {
+  cases = repeated(0.3, 30_000, 100_000) + repeated(0.6, 90_000, 300_000)
+  expect_one_pool(rescaled(cases, 0.1), 0.3, 0.6, 0.3)
+}
+
+test "frequencies that differ a little stay apart" {
+  curve = reliability_curve([hit(0.4), miss(0.4), hit(0.6, 1.000001), miss(0.6)])
+  expect curve.size == 2
+  expect curve[0].frequency == 0.5 and curve[1].frequency.is_near(0.50000025, 1e-12)
+}
+
+test "frequencies that differ near 0 or 1 stay apart" {
+  low = [hit(0.001), miss(0.001, 1e9), hit(0.002, 2.0), miss(0.002, 1e9)]
+  high = [hit(0.998, 1e9), miss(0.998, 2.0), hit(0.999, 1e9), miss(0.999)]
+  curve = reliability_curve(low[..] + high)
+  expect curve.size == 4
+  for at, frequency in [1e-9, 2e-9, 0.999999998, 0.999999999] {
+    expect curve[at].frequency.is_near(frequency, last_digits)
+  }
+}
