@@ -111,11 +111,13 @@ fn doubted(pool: Pool) -> Pool {
 
 pub spec fn Pool.covers(self, prediction: F64) -> Bool { @lowest <= prediction <= @highest }
 
-// Each pool's predictions, and its frequency, are above those of all the pools before it.
+// Each pool's predictions, and its frequency, are above those of all the pools before it. No step
+// is so small that rounding could have made it.
 pub spec fn rises(pools: [Pool]) -> Bool {
   (every pool in pools { pool.lowest <= pool.highest }) and every j in 0..pools.size {
     every i in 0..j {
       pools[i].highest < pools[j].lowest and pools[i].frequency < pools[j].frequency
+        and (i + 1 < j or pools[j].frequency - pools[i].frequency > 1e-14 * pools[j].frequency)
     }
   }
 }

@@ -1,6 +1,6 @@
 // Only the ratios of weights count, though most weights and their sums are rounded.
 import calibration { Case, Options, check, fit_correction, reliability_curve }
-import ./samples { hit, miss, repeated, rescaled }
+import ./samples { any_factor, full_of_ties, hit, miss, repeated, rescaled }
 
 const last_digits = 1e-15
 
@@ -55,5 +55,30 @@ test "frequencies that differ near 0 or 1 stay apart" {
   expect curve.size == 4
   for at, frequency in [1e-9, 2e-9, 0.999999998, 0.999999999] {
     expect curve[at].frequency.is_near(frequency, last_digits)
+  }
+}
+
+test "rescaling leaves the pools and the correction's rows as they were" (seed: Int) {
+  cases = full_of_ties(seed)
+  factor = any_factor(seed)
+  before = reliability_curve(cases)
+  after = reliability_curve(rescaled(cases, factor))
+  expect after.map(pool => (pool.lowest, pool.highest, pool.count))
+    == before.map(pool => (pool.lowest, pool.highest, pool.count))
+
+  for at, pool in after {
+    expect pool.frequency.is_near(before[at].frequency, last_digits)
+    expect (pool.weight / factor / before[at].weight).is_near(1.0, last_digits)
+  }
+
+  // The last case is held out, so that the ties among the others are left whole.
+  options = Options { hold_out: :last(1), rounds: 39 }
+  rows_before = fit_correction(cases + [hit(0.5)], options).correction.rows
+  rows_after = fit_correction(rescaled(cases + [hit(0.5)], factor), options).correction.rows
+  expect rows_after.map(row => (row.lowest, row.highest))
+    == rows_before.map(row => (row.lowest, row.highest))
+
+  for at, row in rows_after {
+    expect row.corrected.is_near(rows_before[at].corrected, last_digits)
   }
 }

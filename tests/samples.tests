@@ -67,3 +67,31 @@ pub fn wild_cases_of(samples: [WildSample]) -> List<Case> {
 pub fn rescaled(cases: [Case], factor: F64) -> List<Case> {
   cases.map(case => Case { ..case, weight: case.weight * factor })
 }
+
+// Returns groups of cases that are full of ties: a group's frequency often equals its neighbor's or
+// its own prediction. The weights are whole numbers, so every sum is exact until they're rescaled.
+pub fn full_of_ties(seed: Int) -> List<Case> {
+  var rng = random.new(seed), cases = List<Case>(), hits = 0
+  for tenths in 0..=10 {
+    if rng.chance(0.4) { continue }
+    hits = [hits, tenths, rng.below(11)][rng.below(3)]
+    prediction = F64(tenths) / 10.0
+    for _ in 0..=rng.below(3) {
+      // The misses are sometimes gathered into one case of the same total weight.
+      weight = F64(1 + rng.below(3))
+      cases.append(if hits < 10 and rng.chance(0.3) {
+        rescaled(repeated(prediction, hits, hits) + [miss(prediction, F64(10 - hits))], weight)
+      } else {
+        rescaled(repeated(prediction, hits, 10), weight)
+      })
+    }
+  }
+
+  if cases.size < 2 { repeated(0.3, 3, 10) } else { cases }
+}
+
+// Returns a number to rescale weights by, from 1e-280 to 1e280.
+pub fn any_factor(seed: Int) -> F64 {
+  var rng = random.stream(seed, 1)
+  10.0.pow(560.0 * rng.float() - 280.0)
+}
