@@ -18,13 +18,15 @@
 5. Cases used to judge a correction never help to fit it.
 6. Honest predictions are called overconfident no more often than the significance level allows, and
    the same goes for being told that a correction helps.
+7. Multiplying every weight by the same number leaves the pools, the ranges, the verdict and the
+   points outside their bands as they were, within the limit that README.md gives.
 
 ## Other rules that a user would notice
 - The curve, the scores, the bands and the ranges use all the cases. Only the correction leaves the
   held-out ones out, and it isn't fitted again afterward.
-- Where the fitted curve is exactly 0 or 1, the correction adds one imaginary case that went the
+- Where the fitted curve is equal to 0 or 1, the correction adds one imaginary case that went the
   other way, so four hits out of four become 0.8. The curve in the report is left as it is.
-- Neighboring pools with equal frequencies are joined.
+- Neighboring pools with equal frequencies are joined, in the curve and in the correction.
 - A range never crosses one half. Predictions of exactly one half that are off are underconfident,
   whichever way they're off.
 - A range runs from its first to its last piece of strong evidence, and may include weaker pieces

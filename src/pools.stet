@@ -1,6 +1,7 @@
 // Pools neighboring predictions until their frequencies rise. This is the pool-adjacent-violators
 // algorithm, and of all the curves that never fall, it finds the one with the least squared error.
 import ./cases { Case, Probability, is_in_order }
+import ./rounding { Sum, is_above }
 
 // All the cases whose predictions are from `lowest` to `highest`, including both.
 pub data Pool {
@@ -13,53 +14,81 @@ pub data Pool {
   frequency: Probability,
 }
 
-fn Pool.of(case: Case) -> Pool {
-  Pool {
+// A pool that may still be joined with others. Its misses are added up apart from its hits, so that
+// rounding can't take its frequency above 1.
+data Tally {
+  lowest: Probability,
+  highest: Probability,
+  count: Int,
+  happened: Sum,
+  missed: Sum,
+  frequency: Probability,
+}
+
+fn Tally.of(case: Case) -> Tally {
+  Tally {
     lowest: case.prediction,
     highest: case.prediction,
     count: 1,
-    weight: case.weight,
-    happened_weight: if case.happened { case.weight } else { 0.0 },
+    happened: Sum(if case.happened { case.weight } else { 0.0 }),
+    missed: Sum(if case.happened { 0.0 } else { case.weight }),
     frequency: if case.happened { 1.0 } else { 0.0 },
   }
 }
 
-fn joined(lower: Pool, upper: Pool) -> Pool {
-  weight = lower.weight + upper.weight
-  happened_weight = lower.happened_weight + upper.happened_weight
+fn Tally.pool(self) -> Pool {
   Pool {
-    lowest: lower.lowest,
-    highest: upper.highest,
-    count: lower.count + upper.count,
-    weight,
-    happened_weight,
-    frequency: happened_weight / weight,
+    lowest: @lowest,
+    highest: @highest,
+    count: @count,
+    weight: @happened.value() + @missed.value(),
+    happened_weight: @happened.value(),
+    frequency: @frequency,
   }
 }
 
-// Adds a pool at the top of a rising curve, and joins it with those below until the curve rises.
-fn push_rising(edit pools: List<Pool>, pool: Pool) {
-  proved require rises(pools) and fits_above(pools, pool)
-  claim rises(pools) and pools.size > 0 and pools[pools.size - 1].highest == pool.highest
+fn frequency_of(happened: Sum, missed: Sum) -> F64 {
+  happened.value() / (happened.value() + missed.value())
+}
+
+fn joined(lower: Tally, upper: Tally) -> Tally {
+  happened = lower.happened.plus(upper.happened)
+  missed = lower.missed.plus(upper.missed)
+  Tally {
+    lowest: lower.lowest,
+    highest: upper.highest,
+    count: lower.count + upper.count,
+    happened,
+    missed,
+    frequency: frequency_of(happened, missed),
+  }
+}
+
+// Adds a tally at the top of a rising curve, and joins it with those below until the curve rises.
+fn push_rising(edit tallies: List<Tally>, tally: Tally) {
+  proved require rises(pools_of(tallies)) and fits_above(tallies, tally)
+  claim rises(pools_of(tallies))
+  claim tallies.size > 0 and tallies[tallies.size - 1].highest == tally.highest
+  claim every other in tallies { other.highest <= tally.highest }
 
   // Joining loses no case.
   claim every sorted: List<Case>, end: Size {
-    if tiles(old pools, sorted, end - pool.count) and spans(pool, sorted, end) {
-      tiles(pools, sorted, end)
+    if tiles(old tallies, sorted, end - tally.count) and spans(tally, sorted, end) {
+      tiles(tallies, sorted, end)
     }
   }
 
-  var top = pool
-  while pools.last() is some(below) and below.frequency >= top.frequency {
-    invariant rises(pools) and fits_above(pools, top) and top.highest == pool.highest
+  var top = tally
+  while tallies.last() is some(below) and not is_above(top.frequency, below.frequency) {
+    invariant rises(pools_of(tallies)) and fits_above(tallies, top) and top.highest == tally.highest
 
-    decreases pools.size
+    decreases tallies.size
 
     top = joined(below, top)
-    _ = pools.pop()
+    _ = tallies.pop()
   }
 
-  pools.push(top)
+  tallies.push(top)
 }
 
 // Returns the reliability curve of valid cases that are in the order of their predictions.
@@ -70,22 +99,22 @@ pub fn pool_sorted(sorted: [Case]) -> List<Pool> {
 
   // Equal predictions are gathered before they meet the curve, because a join is never undone, and
   // the first few of them could cause one that all of them together wouldn't.
-  var pools = List<Pool>(), tied = Pool.of(sorted[0])
+  var tallies = List<Tally>(), tied = Tally.of(sorted[0])
   for at in 1..sorted.size {
-    invariant tiles(pools, sorted, at - tied.count) and spans(tied, sorted, at)
+    invariant tiles(tallies, sorted, at - tied.count) and spans(tied, sorted, at)
 
-    next = Pool.of(sorted[at])
+    next = Tally.of(sorted[at])
     if next.lowest == tied.highest {
       tied = joined(tied, next)
     } else {
-      push_rising(edit pools, tied)
+      push_rising(edit tallies, tied)
       tied = next
     }
   }
 
-  push_rising(edit pools, tied)
-  proof tiles_partition(pools, sorted, sorted.size)
-  pools
+  push_rising(edit tallies, tied)
+  proof tiles_partition(tallies, sorted, sorted.size)
+  tallies.map(tally => tally.pool())
 }
 
 // A curve usually ends in pools where nothing or everything happened, often of just a few cases.
@@ -95,19 +124,33 @@ pub fn without_certainty(curve: [Pool]) -> List<Pool> {
   proved require rises(curve)
   claim rises(result) and (result.size > 0) == (curve.size > 0)
 
-  var pools = List<Pool>()
-  for pool in curve { push_rising(edit pools, doubted(pool)) }
+  var tallies = List<Tally>()
+  for at, pool in curve {
+    invariant rises(pools_of(tallies)) and (tallies.size > 0) == (at > 0)
+    invariant at == 0 or every tally in tallies { tally.highest <= curve[at - 1].highest }
 
-  pools
+    push_rising(edit tallies, doubted(pool))
+  }
+
+  tallies.map(tally => tally.pool())
 }
 
-fn doubted(pool: Pool) -> Pool {
-  if 0.0 < pool.frequency < 1.0 { return pool }
-  extra = pool.weight / F64(pool.count)
-  weight = pool.weight + extra
-  happened_weight = pool.happened_weight + if pool.frequency == 0.0 { extra } else { 0.0 }
-  Pool { ..pool, weight, happened_weight, frequency: happened_weight / weight }
+fn doubted(pool: Pool) -> Tally {
+  extra = Sum(pool.weight / F64(pool.count))
+  var happened = Sum(pool.happened_weight), missed = Sum(pool.weight - pool.happened_weight)
+  if pool.frequency == 0.0 { happened = happened.plus(extra) }
+  if not is_above(1.0, pool.frequency) { missed = missed.plus(extra) }
+  Tally {
+    lowest: pool.lowest,
+    highest: pool.highest,
+    count: pool.count,
+    happened,
+    missed,
+    frequency: frequency_of(happened, missed),
+  }
 }
+
+spec fn pools_of(tallies: [Tally]) -> [Pool] { tallies.map(tally => tally.pool()) }
 
 pub spec fn Pool.covers(self, prediction: F64) -> Bool { @lowest <= prediction <= @highest }
 
@@ -116,27 +159,28 @@ pub spec fn Pool.covers(self, prediction: F64) -> Bool { @lowest <= prediction <
 pub spec fn rises(pools: [Pool]) -> Bool {
   (every pool in pools { pool.lowest <= pool.highest }) and every j in 0..pools.size {
     every i in 0..j {
-      pools[i].highest < pools[j].lowest and pools[i].frequency < pools[j].frequency
+      pools[i].highest < pools[j].lowest
+        and pools[i].frequency < pools[j].frequency
         and (i + 1 < j or pools[j].frequency - pools[i].frequency > 1e-14 * pools[j].frequency)
     }
   }
 }
 
-spec fn fits_above(pools: [Pool], top: Pool) -> Bool {
-  top.lowest <= top.highest and every pool in pools { pool.highest < top.lowest }
+spec fn fits_above(tallies: [Tally], top: Tally) -> Bool {
+  top.lowest <= top.highest and every tally in tallies { tally.highest < top.lowest }
 }
 
-// The pool is made of the cases that come just before `end`.
-spec fn spans(pool: Pool, sorted: [Case], end: Int) -> Bool {
-  1 <= pool.count <= end <= sorted.size
-    and pool.lowest == sorted[end - pool.count].prediction
-    and pool.highest == sorted[end - 1].prediction
+// The tally is made of the cases that come just before `end`.
+spec fn spans(tally: Tally, sorted: [Case], end: Int) -> Bool {
+  1 <= tally.count <= end <= sorted.size
+    and tally.lowest == sorted[end - tally.count].prediction
+    and tally.highest == sorted[end - 1].prediction
 }
 
-// The pools, one after another, are made of all the cases before `end`.
-spec fn tiles(pools: [Pool], sorted: [Case], end: Int) -> Bool {
-  top = pools.last() else return end == 0
-  spans(top, sorted, end) and tiles(pools[..pools.size - 1], sorted, end - top.count)
+// The tallies, one after another, are made of all the cases before `end`.
+spec fn tiles(tallies: [Tally], sorted: [Case], end: Int) -> Bool {
+  top = tallies.last() else return end == 0
+  spans(top, sorted, end) and tiles(tallies[..tallies.size - 1], sorted, end - top.count)
 }
 
 // Each case is in exactly one pool, and each pool counts just the cases that are in it.
@@ -147,14 +191,15 @@ pub spec fn partitions(pools: [Pool], cases: [Case]) -> Bool {
     }
 }
 
-proof fn tiles_partition(pools: [Pool], sorted: [Case], end: Int) {
-  require rises(pools), is_in_order(sorted), tiles(pools, sorted, end)
-  claim 0 <= end <= sorted.size and partitions(pools, sorted[..end])
+proof fn tiles_partition(tallies: [Tally], sorted: [Case], end: Int) {
+  require rises(pools_of(tallies)), is_in_order(sorted), tiles(tallies, sorted, end)
+  claim 0 <= end <= sorted.size and partitions(pools_of(tallies), sorted[..end])
 
-  top = pools.last() else return
-  rest = pools[..pools.size - 1]
+  top = pools_of(tallies).last() else return
+  rest = pools_of(tallies[..tallies.size - 1])
   start = end - top.count
-  tiles_partition(rest, sorted, start)
+  tiles_partition(tallies[..tallies.size - 1], sorted, start)
+  prove identical(pools_of(tallies), rest + [top])
   prove every case in sorted[..start] { case.prediction < top.lowest }
   prove every case in sorted[start..end] { top.covers(case.prediction) }
   prove sorted[..start].count(case => top.covers(case.prediction)) == 0

@@ -82,3 +82,24 @@ test "rescaling leaves the pools and the correction's rows as they were" (seed: 
     expect row.corrected.is_near(rows_before[at].corrected, last_digits)
   }
 }
+
+test "frequencies are equal if they differ by up to 1e-14 of the larger, at any size" {
+  factor = each(1.0, 0.1, 3e-200)
+  rarity = each(1e3, 1e80)
+  for (hit_weight, pools) in [(1.0 + 0.7e-14, 1), (1.0 + 1.3e-14, 2)] {
+    cases = [hit(0.4), miss(0.4, rarity), hit(0.6, hit_weight), miss(0.6, rarity)]
+    expect reliability_curve(rescaled(cases, factor)).size == pools
+  }
+}
+
+test "a pool that grows by one prediction at a time doesn't drift from its equal" {
+  falling = List.filled_by(100_000, at => Case { prediction: F64(at) / 1e6, happened: at < 30_000 })
+  cases = rescaled(falling + repeated(0.6, 3, 10), each(0.1, 0.3, 0.7))
+  expect_one_pool(cases, 0.0, 0.6, 0.3)
+}
+
+test "a frequency that's 1 apart from rounding isn't corrected to certainty" {
+  cases = rescaled([hit(0.9, 1e16), miss(0.9), hit(0.5)], each(1.0, 0.1))
+  rows = fit_correction(cases, Options { hold_out: :last(1) }).correction.rows
+  expect rows[0].corrected.is_near(2.0 / 3.0, last_digits)
+}

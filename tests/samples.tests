@@ -79,11 +79,13 @@ pub fn full_of_ties(seed: Int) -> List<Case> {
     for _ in 0..=rng.below(3) {
       // The misses are sometimes gathered into one case of the same total weight.
       weight = F64(1 + rng.below(3))
-      cases.append(if hits < 10 and rng.chance(0.3) {
-        rescaled(repeated(prediction, hits, hits) + [miss(prediction, F64(10 - hits))], weight)
-      } else {
-        rescaled(repeated(prediction, hits, 10), weight)
-      })
+      cases.append(
+        if hits < 10 and rng.chance(0.3) {
+          rescaled(repeated(prediction, hits, hits) + [miss(prediction, F64(10 - hits))], weight)
+        } else {
+          rescaled(repeated(prediction, hits, 10), weight)
+        }
+      )
     }
   }
 

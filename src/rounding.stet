@@ -1,0 +1,25 @@
+// Keeps rounding from deciding anything. Weights such as 0.1 aren't exact, so numbers that should
+// be equal can differ in their last digits, and differently at each scale of the weights.
+
+// Rounding puts up to about 2e-15 between two equal ratios of Sums. That's a share of their size,
+// so that numbers near 0 stay apart.
+const tolerance = 1e-14
+
+// Whether `value` is above `other` by more than rounding explains. Neither may be negative.
+pub fn is_above(value: F64, other: F64) -> Bool { value - other > tolerance * value }
+
+// A total that's right to about its last digit. A plain one drifts further with each term, and
+// would soon be off by more than the tolerance.
+pub type Sum { rounded: F64, lost: F64 }
+
+pub fn Sum.new(term: F64 = 0.0) -> Sum { Sum { rounded: term, lost: 0.0 } }
+
+pub fn Sum.plus(self, other: Sum) -> Sum {
+  // This is Knuth's two-sum, which finds exactly what an addition rounded away.
+  rounded = @rounded + other.rounded
+  from_other = rounded - @rounded
+  lost = (@rounded - (rounded - from_other)) + (other.rounded - from_other)
+  Sum { rounded, lost: @lost + (other.lost + lost) }
+}
+
+pub fn Sum.value(self) -> F64 { @rounded + @lost }
