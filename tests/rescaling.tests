@@ -103,3 +103,14 @@ test "a frequency that's 1 apart from rounding isn't corrected to certainty" {
   rows = fit_correction(cases, Options { hold_out: :last(1) }).correction.rows
   expect rows[0].corrected.is_near(2.0 / 3.0, last_digits)
 }
+
+test "a frequency that equals a limit of its band is inside it" {
+  factor = each(1.0, 0.1, 0.3, 0.7)
+  high = check(rescaled(repeated(0.5, 8, 10) + repeated(0.7, 5, 5), factor)).bands[0]
+  expect high.low.is_near(0.2, last_digits) and high.high.is_near(0.8, last_digits)
+  expect high.frequency.is_near(0.8, last_digits) and high.frequency <= high.high
+
+  low = check(rescaled(repeated(0.3, 0, 5) + repeated(0.5, 2, 10), factor)).bands[1]
+  expect low.low.is_near(0.2, last_digits)
+  expect low.frequency.is_near(0.2, last_digits) and low.frequency >= low.low
+}
