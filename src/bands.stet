@@ -38,9 +38,17 @@ pub fn bands(
   simulated: [List<F64>],
   simulation: Simulation,
 ) -> List<Band> {
+  claim every band in result { band.is_clear_cut() }
+
   real = heights(curve, points)
   List.filled_by(points.size, at => {
     (low, high) = simulation.limits(simulated.map(round => round[at]))
     Band { prediction: points[at], frequency: real[at], low, high }
   })
+}
+
+// If the frequency is beyond a limit at all, it's further than rounding could have taken it.
+pub spec fn Band.is_clear_cut(self) -> Bool {
+  (not (@frequency > @high) or @frequency - @high > 1e-14 * @frequency)
+    and (not (@frequency < @low) or @low - @frequency > 1e-14 * @low)
 }

@@ -1,5 +1,5 @@
 // Only the ratios of weights count, though most weights and their sums are rounded.
-import calibration { Case, Options, check, fit_correction, reliability_curve }
+import calibration { Band, Case, Options, check, fit_correction, reliability_curve }
 import ./samples { any_factor, full_of_ties, hit, miss, repeated, rescaled }
 
 const last_digits = 1e-15
@@ -113,4 +113,23 @@ test "a frequency that equals a limit of its band is inside it" {
   low = check(rescaled(repeated(0.3, 0, 5) + repeated(0.5, 2, 10), factor)).bands[1]
   expect low.low.is_near(0.2, last_digits)
   expect low.frequency.is_near(0.2, last_digits) and low.frequency >= low.low
+}
+
+// Wide significance puts the limits where the real frequencies often are.
+const touchy = Options { significance: 0.5, rounds: 39 }
+
+fn place(band: Band) -> (F64, Bool, Bool) {
+  (band.prediction, band.frequency < band.low, band.frequency > band.high)
+}
+
+test "rescaling leaves the same points outside their bands, and the bands rising" (seed: Int) {
+  cases = full_of_ties(seed)
+  before = check(cases, touchy).bands
+  after = check(rescaled(cases, any_factor(seed)), touchy).bands
+  expect after.map(place) == before.map(place)
+  expect after.map(band => band.low).is_sorted() and after.map(band => band.high).is_sorted()
+  for at, band in after {
+    expect band.low.is_near(before[at].low, last_digits)
+    expect band.high.is_near(before[at].high, last_digits)
+  }
 }
