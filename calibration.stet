@@ -41,7 +41,10 @@ pub fn check(cases: [Case], options: Options = Options {}) -> Report
     pooling.rises(result.curve) and pooling.partitions(result.curve, cases)
   }
 
-  claim if succeeds { every band in result.bands { band.is_clear_cut() } }
+  claim if succeeds {
+    every band in result.bands { band.is_clear_cut() }
+  }
+
   claim if succeeds { identical(result.fitted, fit_correction(cases, options)) }
 
   input.validate(cases)

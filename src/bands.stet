@@ -1,7 +1,8 @@
 // Shows where chance alone could put the reliability curve, if every prediction were right.
 import ./cases { Case }
 import ./chance { Simulation }
-import ./pools { Pool }
+import ./pools { Pool, rises }
+import ./rounding { is_above }
 
 // Bands are given at each hundredth of the scale and each hundredth of the cases, which is enough
 // to draw them. One for every case would take memory for cases times rounds.
@@ -38,13 +39,32 @@ pub fn bands(
   simulated: [List<F64>],
   simulation: Simulation,
 ) -> List<Band> {
+  proved require rises(curve)
   claim every band in result { band.is_clear_cut() }
 
   real = heights(curve, points)
   List.filled_by(points.size, at => {
     (low, high) = simulation.limits(simulated.map(round => round[at]))
-    Band { prediction: points[at], frequency: real[at], low, high }
+    Band {
+      prediction: points[at],
+      frequency: real[at],
+      low: lowered(low, curve),
+      high: raised(high, curve),
+    }
   })
+}
+
+// A limit that equals a frequency, apart from rounding, is moved out to it, so that callers can
+// compare the two plainly. That goes for any pool's frequency, or a band that was moved could pass
+// a neighbor that wasn't.
+fn lowered(low: F64, curve: [Pool]) -> F64 {
+  pool = curve.first_where(pool => not is_above(low, pool.frequency)) else return low
+  min(low, pool.frequency)
+}
+
+fn raised(high: F64, curve: [Pool]) -> F64 {
+  pool = curve.last_where(pool => not is_above(pool.frequency, high)) else return high
+  max(high, pool.frequency)
 }
 
 // If the frequency is beyond a limit at all, it's further than rounding could have taken it.

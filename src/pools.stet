@@ -88,6 +88,10 @@ fn push_rising(edit tallies: List<Tally>, tally: Tally) {
     _ = tallies.pop()
   }
 
+  prove every below in tallies { is_step(below.frequency, top.frequency) } by {
+    steps_add_up(below.frequency, tallies[tallies.size - 1].frequency, top.frequency)
+  }
+
   tallies.push(top)
 }
 
@@ -159,11 +163,20 @@ pub spec fn Pool.covers(self, prediction: F64) -> Bool { @lowest <= prediction <
 pub spec fn rises(pools: [Pool]) -> Bool {
   (every pool in pools { pool.lowest <= pool.highest }) and every j in 0..pools.size {
     every i in 0..j {
-      pools[i].highest < pools[j].lowest
-        and pools[i].frequency < pools[j].frequency
-        and (i + 1 < j or pools[j].frequency - pools[i].frequency > 1e-14 * pools[j].frequency)
+      pools[i].highest < pools[j].lowest and is_step(pools[i].frequency, pools[j].frequency)
     }
   }
+}
+
+spec fn is_step(lower: F64, higher: F64) -> Bool {
+  lower < higher and higher - lower > 1e-14 * higher
+}
+
+proof fn steps_add_up(lowest: Probability, lower: Probability, higher: Probability) {
+  require lowest <= lower, is_above(higher, lower)
+  claim is_step(lowest, higher)
+
+  prove higher - lower <= higher - lowest
 }
 
 spec fn fits_above(tallies: [Tally], top: Tally) -> Bool {

@@ -31,7 +31,10 @@ pub fn report(cases: [Case], options: Options) -> Report fails InvalidOptions {
     pools.rises(result.curve) and pools.partitions(result.curve, cases)
   }
 
-  claim if succeeds { every band in result.bands { band.is_clear_cut() } }
+  claim if succeeds {
+    every band in result.bands { band.is_clear_cut() }
+  }
+
   claim if succeeds {
     identical(result.fitted, fitting.fit_and_judge(cases, options))
   }
