@@ -133,3 +133,20 @@ test "rescaling leaves the same points outside their bands, and the bands rising
     expect band.high.is_near(before[at].high, last_digits)
   }
 }
+
+const rounding_factors: List<F64> = [1.0, 0.1, 0.3, 0.7, 0.005, 1.1]
+
+fn overconfident_spans(cases: [Case], factor: F64) -> List<(F64, F64)> {
+  report = check(rescaled(cases, factor), Options { rounds: 199 })
+  report.overconfident.map(range => (range.lowest, range.highest))
+}
+
+test "a pool isn't cut after a prediction that equals its frequency" {
+  cases = repeated(0.7, 35, 50) + repeated(0.9, 105, 150)
+  expect overconfident_spans(cases, each(rounding_factors)) == [(0.7, 0.9)]
+}
+
+test "a range doesn't bridge predictions that were exactly right" {
+  cases = repeated(0.7, 110, 200) + repeated(0.8, 16, 20) + repeated(0.95, 170, 200)
+  expect overconfident_spans(cases, each(rounding_factors)) == [(0.7, 0.7), (0.95, 0.95)]
+}
