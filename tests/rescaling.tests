@@ -1,5 +1,5 @@
 // Only the ratios of weights count, though most weights and their sums are rounded.
-import calibration { Band, Case, Options, check, fit_correction, reliability_curve }
+import calibration { Band, Case, Options, Range, check, fit_correction, reliability_curve }
 import ./samples { any_factor, full_of_ties, hit, miss, repeated, rescaled }
 
 const last_digits = 1e-15
@@ -149,4 +149,22 @@ test "a pool isn't cut after a prediction that equals its frequency" {
 test "a range doesn't bridge predictions that were exactly right" {
   cases = repeated(0.7, 110, 200) + repeated(0.8, 16, 20) + repeated(0.95, 170, 200)
   expect overconfident_spans(cases, each(rounding_factors)) == [(0.7, 0.7), (0.95, 0.95)]
+}
+
+fn expect_same_ranges(after: [Range], before: [Range]) {
+  expect after.map(range => (range.lowest, range.highest, range.count))
+    == before.map(range => (range.lowest, range.highest, range.count))
+
+  for at, range in after {
+    expect range.stated.is_near(before[at].stated, last_digits)
+    expect range.observed.is_near(before[at].observed, last_digits)
+  }
+}
+
+test "rescaling leaves the ranges as they were" (seed: Int) {
+  cases = full_of_ties(seed)
+  before = check(cases, touchy)
+  after = check(rescaled(cases, any_factor(seed)), touchy)
+  expect_same_ranges(after.overconfident, before.overconfident)
+  expect_same_ranges(after.underconfident, before.underconfident)
 }
