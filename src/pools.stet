@@ -1,7 +1,7 @@
 // Pools neighboring predictions until their frequencies rise. This is the pool-adjacent-violators
 // algorithm, and of all the curves that never fall, it finds the one with the least squared error.
 import ./cases { Case, Probability, is_in_order }
-import ./rounding { Sum, is_above }
+import ./rounding { Sum, are_equal, is_above }
 
 // All the cases whose predictions are from `lowest` to `highest`, including both.
 pub data Pool {
@@ -140,10 +140,10 @@ pub fn without_certainty(curve: [Pool]) -> List<Pool> {
 }
 
 fn doubted(pool: Pool) -> Tally {
-  extra = Sum(pool.weight / F64(pool.count))
+  extra = pool.weight / F64(pool.count)
   var happened = Sum(pool.happened_weight), missed = Sum(pool.weight - pool.happened_weight)
-  if pool.frequency == 0.0 { happened = happened.plus(extra) }
-  if not is_above(1.0, pool.frequency) { missed = missed.plus(extra) }
+  if pool.frequency == 0.0 { happened.add(extra) }
+  if are_equal(pool.frequency, 1.0) { missed.add(extra) }
   Tally {
     lowest: pool.lowest,
     highest: pool.highest,

@@ -6,6 +6,7 @@
 import ./cases { Case }
 import ./chance
 import ./pools { Pool }
+import ./rounding { Sum, are_equal, is_above, sum_of }
 
 // The cases whose predictions are from `lowest` to `highest`, including both.
 pub data Range {
@@ -28,7 +29,8 @@ fn side_of(prediction: F64) -> Side {
 }
 
 fn Range.lean(self) -> Lean {
-  if @stated < @observed { :too_low } else if @stated > @observed { :too_high } else { :exact }
+  if is_above(@observed, @stated) { return :too_low }
+  if is_above(@stated, @observed) { :too_high } else { :exact }
 }
 
 // Whether its predictions are closer to certainty than the outcomes justify.
@@ -60,7 +62,7 @@ fn pieces(sorted: [Case], curve: [Pool]) -> List<Piece> {
   for pool in curve {
     members = sorted[start..start + pool.count]
     for part in members.chunks_by(
-      case => (case.prediction < pool.frequency, side_of(case.prediction))
+      case => (is_above(pool.frequency, case.prediction), side_of(case.prediction))
     ) {
       range = summarize(part)
       found.push(Piece {
@@ -81,15 +83,21 @@ fn pieces(sorted: [Case], curve: [Pool]) -> List<Piece> {
 fn summarize(sorted: [Case]) -> Range {
   lowest = sorted[0].prediction
   highest = sorted[sorted.size - 1].prediction
-  total = sorted.sum(case => case.weight)
-  mean = sorted.sum(case => case.weight / total * case.prediction)
+  var happened = Sum(), missed = Sum()
+  for case in sorted {
+    happened.add(if case.happened { case.weight } else { 0.0 })
+    missed.add(if case.happened { 0.0 } else { case.weight })
+  }
+
+  total = happened.value() + missed.value()
+  mean = sum_of(sorted, case => case.weight / total * case.prediction)
   Range {
     lowest,
     highest,
     count: sorted.size,
     // Rounding could otherwise take the mean of several ones above 1.
     stated: mean.clamp(lowest, highest),
-    observed: sorted.sum(case => case.weight * F64(Int(case.happened))) / total,
+    observed: happened.value() / total,
   }
 }
 
@@ -102,6 +110,7 @@ fn effective_count(cases: [Case]) -> F64 {
 // The Kullback-Leibler divergence. Unlike a plain gap, it sees that 5% is far from 0.1%, and that
 // 55% is near 50%. It's infinite if something happened that was said to be impossible.
 fn divergence(observed: F64, stated: F64) -> F64 {
+  if are_equal(observed, stated) { return 0.0 }
   surprise(observed, stated) + surprise(1.0 - observed, 1.0 - stated)
 }
 

@@ -8,6 +8,8 @@ const tolerance = 1e-14
 // Whether `value` is above `other` by more than rounding explains. Neither may be negative.
 pub fn is_above(value: F64, other: F64) -> Bool { value - other > tolerance * value }
 
+pub fn are_equal(a: F64, b: F64) -> Bool { (a - b).abs() <= tolerance * max(a, b) }
+
 // A total that's right to about its last digit. A plain one drifts further with each term, and
 // would soon be off by more than the tolerance.
 pub type Sum { rounded: F64, lost: F64 }
@@ -22,4 +24,13 @@ pub fn Sum.plus(self, other: Sum) -> Sum {
   Sum { rounded, lost: @lost + (other.lost + lost) }
 }
 
+pub fn Sum.add(edit self, term: F64) { self = @plus(Sum(term)) }
+
 pub fn Sum.value(self) -> F64 { @rounded + @lost }
+
+pub fn sum_of<T>(items: [T], term: fn(T) -> F64) -> F64 {
+  var sum = Sum()
+  for item in items { sum.add(term(item)) }
+
+  sum.value()
+}

@@ -168,3 +168,9 @@ test "rescaling leaves the ranges as they were" (seed: Int) {
   expect_same_ranges(after.overconfident, before.overconfident)
   expect_same_ranges(after.underconfident, before.underconfident)
 }
+
+test "a certain prediction that's right apart from rounding is in no range" {
+  cases = [hit(1.0, each(1e15, 1e16, 1e17)), miss(1.0)]
+  report = check(rescaled(cases, each(rounding_factors)), touchy)
+  expect report.overconfident.is_empty() and report.underconfident.is_empty()
+}
