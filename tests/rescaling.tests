@@ -1,5 +1,5 @@
 // Only the ratios of weights count, though most weights and their sums are rounded.
-import calibration { Band, Case, Options, Range, check, fit_correction, reliability_curve }
+import calibration { Band, Case, Options, Range, Verdict, check, fit_correction, reliability_curve }
 import ./samples { any_factor, full_of_ties, hit, miss, repeated, rescaled }
 
 const last_digits = 1e-15
@@ -173,4 +173,21 @@ test "a certain prediction that's right apart from rounding is in no range" {
   cases = [hit(1.0, each(1e15, 1e16, 1e17)), miss(1.0)]
   report = check(rescaled(cases, each(rounding_factors)), touchy)
   expect report.overconfident.is_empty() and report.underconfident.is_empty()
+}
+
+fn verdict(fitting: [Case], judging: [Case], factor: F64) -> Verdict {
+  options = Options { hold_out: :last(judging.size) }
+  fit_correction(rescaled(fitting + judging, factor), options).trial.verdict
+}
+
+test "a correction that changes only last digits neither helps nor hurts" {
+  factor = each(rounding_factors)
+  expect verdict(repeated(0.7, 70, 100), repeated(0.7, each(0, 100), 100), factor) == :unclear
+  expect verdict(repeated(0.999, 999, 1000), repeated(0.999, 9000, 9000), factor) == :unclear
+}
+
+test "a correction that exactly breaks even neither helps nor hurts" {
+  // It takes 0.018 to 0.002, and 0.01 happened. Luck nearly always gives two misses, and a gain.
+  judging = [miss(0.018, 99.0), hit(0.018)]
+  expect verdict(repeated(0.018, 1, 500), judging, each(rounding_factors)) == :unclear
 }
