@@ -22,6 +22,12 @@ pub fn judge(correction: Correction, cases: [Case], simulation: Simulation) -> T
   claim if result.verdict == :helps { result.error_after < result.error_before }
   claim if result.verdict == :hurts { result.error_after > result.error_before }
 
+  // Rounding alone never makes a verdict.
+  claim if result.verdict != :unclear {
+    (result.error_after - result.error_before).abs()
+      > 1e-14 * max(result.error_after, result.error_before)
+  }
+
   total = cases.sum(case => case.weight)
   var error_before = 0.0, error_after = 0.0, gain = 0.0, stakes = List<Stake>()
   for case in cases {

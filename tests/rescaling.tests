@@ -191,3 +191,18 @@ test "a correction that exactly breaks even neither helps nor hurts" {
   judging = [miss(0.018, 99.0), hit(0.018)]
   expect verdict(repeated(0.018, 1, 500), judging, each(rounding_factors)) == :unclear
 }
+
+test "rescaling leaves the verdict as it was" (seed: Int) {
+  cases = full_of_ties(seed)
+  factor = any_factor(seed)
+  expect fit_correction(rescaled(cases, factor), touchy).trial.verdict
+    == fit_correction(cases, touchy).trial.verdict
+
+  // One prediction is judged at a time, so that a real gain elsewhere can't hide a false one.
+  for tenths in 0..=10 {
+    for hits in [0, 12] {
+      judging = repeated(F64(tenths) / 10.0, hits, 12)
+      expect verdict(cases, judging, factor) == verdict(cases, judging, 1.0)
+    }
+  }
+}
