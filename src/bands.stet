@@ -2,7 +2,7 @@
 import ./cases { Case }
 import ./chance { Simulation }
 import ./pools { Pool, rises }
-import ./rounding { is_above }
+import ./rounding { is_above, really_rises }
 
 // Bands are given at each hundredth of the scale and each hundredth of the cases, which is enough
 // to draw them. One for every case would take memory for cases times rounds.
@@ -69,6 +69,6 @@ fn raised(high: F64, curve: [Pool]) -> F64 {
 
 // If the frequency is beyond a limit at all, it's further than rounding could have taken it.
 pub spec fn Band.is_clear_cut(self) -> Bool {
-  (not (@frequency > @high) or @frequency - @high > 1e-14 * @frequency)
-    and (not (@frequency < @low) or @low - @frequency > 1e-14 * @low)
+  (not (@frequency > @high) or really_rises(@high, @frequency))
+    and (not (@frequency < @low) or really_rises(@frequency, @low))
 }

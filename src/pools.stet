@@ -1,7 +1,7 @@
 // Pools neighboring predictions until their frequencies rise. This is the pool-adjacent-violators
 // algorithm, and of all the curves that never fall, it finds the one with the least squared error.
 import ./cases { Case, Probability, is_in_order }
-import ./rounding { Sum, are_equal, is_above }
+import ./rounding { Sum, are_equal, is_above, really_rises }
 
 // All the cases whose predictions are from `lowest` to `highest`, including both.
 pub data Pool {
@@ -88,7 +88,7 @@ fn push_rising(edit tallies: List<Tally>, tally: Tally) {
     _ = tallies.pop()
   }
 
-  prove every below in tallies { is_step(below.frequency, top.frequency) } by {
+  prove every below in tallies { really_rises(below.frequency, top.frequency) } by {
     steps_add_up(below.frequency, tallies[tallies.size - 1].frequency, top.frequency)
   }
 
@@ -163,18 +163,14 @@ pub spec fn Pool.covers(self, prediction: F64) -> Bool { @lowest <= prediction <
 pub spec fn rises(pools: [Pool]) -> Bool {
   (every pool in pools { pool.lowest <= pool.highest }) and every j in 0..pools.size {
     every i in 0..j {
-      pools[i].highest < pools[j].lowest and is_step(pools[i].frequency, pools[j].frequency)
+      pools[i].highest < pools[j].lowest and really_rises(pools[i].frequency, pools[j].frequency)
     }
   }
 }
 
-spec fn is_step(lower: F64, higher: F64) -> Bool {
-  lower < higher and higher - lower > 1e-14 * higher
-}
-
 proof fn steps_add_up(lowest: Probability, lower: Probability, higher: Probability) {
   require lowest <= lower, is_above(higher, lower)
-  claim is_step(lowest, higher)
+  claim really_rises(lowest, higher)
 
   prove higher - lower <= higher - lowest
 }

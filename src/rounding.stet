@@ -5,8 +5,8 @@
 // so that numbers near 0 stay apart.
 const tolerance = 1e-14
 
-// Whether `value` is above `other` by more than rounding explains. Neither may be negative.
-pub fn is_above(value: F64, other: F64) -> Bool { value - other > tolerance * value }
+// Whether `value` is above `other` by more than rounding explains.
+pub fn is_above(value: F64, other: F64) -> Bool { value - other > tolerance * value.abs() }
 
 pub fn are_equal(a: F64, b: F64) -> Bool { (a - b).abs() <= tolerance * max(a, b) }
 
@@ -34,3 +34,7 @@ pub fn sum_of<T>(items: [T], term: fn(T) -> F64) -> F64 {
 
   sum.value()
 }
+
+// The limit that README.md promises, for claims. It's written out, so that a change to `tolerance`
+// can't weaken them.
+pub spec fn really_rises(from: F64, to: F64) -> Bool { from < to and to - from > 1e-14 * to.abs() }

@@ -2,6 +2,7 @@
 import ./cases { Case }
 import ./chance { Simulation, exceeds }
 import ./correction { Correction }
+import ./rounding { Sum, are_equal, is_above, really_rises, sum_of }
 import ./scores { squared_error }
 
 // `unclear` means that luck could explain the difference, and not that there is none.
@@ -19,23 +20,20 @@ fn Stake.gain(self, happened: Bool) -> F64 {
 
 // The cases have to be valid.
 pub fn judge(correction: Correction, cases: [Case], simulation: Simulation) -> Trial {
-  claim if result.verdict == :helps { result.error_after < result.error_before }
-  claim if result.verdict == :hurts { result.error_after > result.error_before }
+  claim if result.verdict == :helps { really_rises(result.error_after, result.error_before) }
+  claim if result.verdict == :hurts { really_rises(result.error_before, result.error_after) }
 
-  // Rounding alone never makes a verdict.
-  claim if result.verdict != :unclear {
-    (result.error_after - result.error_before).abs()
-      > 1e-14 * max(result.error_after, result.error_before)
-  }
-
-  total = cases.sum(case => case.weight)
-  var error_before = 0.0, error_after = 0.0, gain = 0.0, stakes = List<Stake>()
+  total = sum_of(cases, case => case.weight)
+  var before = Sum(), after = Sum(), gain = Sum(), stakes = List<Stake>()
   for case in cases {
     share = case.weight / total
     stated = case.prediction
-    corrected = correction.look_up(stated)
-    error_before += share * squared_error(stated, case.happened)
-    error_after += share * squared_error(corrected, case.happened)
+    looked_up = correction.look_up(stated)
+
+    // Near 1, a change in a prediction's last digit is a far larger share of its error.
+    corrected = if are_equal(looked_up, stated) { stated } else { looked_up }
+    before.add(share * squared_error(stated, case.happened))
+    after.add(share * squared_error(corrected, case.happened))
 
     stake = Stake {
       gain_if_happened: share * (squared_error(stated, true) - squared_error(corrected, true)),
@@ -43,16 +41,19 @@ pub fn judge(correction: Correction, cases: [Case], simulation: Simulation) -> T
       break_even: (stated + corrected) / 2.0,
     }
 
-    gain += stake.gain(case.happened)
+    gain.add(stake.gain(case.happened))
     stakes.push(stake)
   }
+
+  error_before = before.value()
+  error_after = after.value()
 
   // With rare events, both of luck's limits can be on one side of zero, so passing one isn't
   // enough.
   (low, high) = limits_of_luck(stakes, simulation)
-  verdict: Verdict = if error_after < error_before and exceeds(gain, high) {
+  verdict: Verdict = if is_above(error_before, error_after) and exceeds(gain.value(), high) {
     :helps
-  } else if error_after > error_before and exceeds(low, gain) {
+  } else if is_above(error_after, error_before) and exceeds(low, gain.value()) {
     :hurts
   } else {
     :unclear
