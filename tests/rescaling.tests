@@ -206,3 +206,9 @@ test "rescaling leaves the verdict as it was" (seed: Int) {
     }
   }
 }
+
+test "predictions that are exactly right have no miscalibration" {
+  cases = repeated(0.6, 6, 10) + rescaled(repeated(0.6, 6, 10), 3.0)
+  report = check(rescaled(cases, each(rounding_factors)))
+  expect report.miscalibration_p_value == 1.0 and report.scores.miscalibration == 0.0
+}
