@@ -1,6 +1,6 @@
 // Only the ratios of weights count, though most weights and their sums are rounded.
 import calibration { Band, Case, Options, Range, Verdict, check, fit_correction, reliability_curve }
-import ./samples { any_factor, full_of_ties, hit, miss, repeated, rescaled }
+import ./samples { Samples, any_factor, full_of_ties, hit, miss, repeated, rescaled }
 
 const last_digits = 1e-15
 
@@ -211,4 +211,19 @@ test "predictions that are exactly right have no miscalibration" {
   cases = repeated(0.6, 6, 10) + rescaled(repeated(0.6, 6, 10), 3.0)
   report = check(rescaled(cases, each(rounding_factors)))
   expect report.miscalibration_p_value == 1.0 and report.scores.miscalibration == 0.0
+}
+
+test "that holds for any such predictions, with any weights" (samples: Samples, seed: Int) {
+  cases = samples.first_items(4).flat_map(sample => {
+    rescaled(repeated(F64(sample.tenths) / 10.0, sample.tenths, 10), F64(sample.weight))
+  })
+
+  report = check(rescaled(cases, any_factor(seed)), touchy)
+  expect report.miscalibration_p_value == 1.0 and report.scores.miscalibration == 0.0
+}
+
+test "rescaling leaves the p-value as it was" (seed: Int) {
+  cases = full_of_ties(seed)
+  expect check(rescaled(cases, any_factor(seed)), touchy).miscalibration_p_value
+    == check(cases, touchy).miscalibration_p_value
 }
