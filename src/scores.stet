@@ -2,6 +2,7 @@
 // reliability curve and with the base rate.
 import ./cases { Case }
 import ./pools { Pool }
+import ./rounding { are_equal }
 
 // Apart from rounding, `squared_error` is `miscalibration - discrimination + uncertainty`.
 pub data Scores {
@@ -30,10 +31,12 @@ pub fn score(sorted: [Case], curve: [Pool]) -> Scores {
   // Weights become shares before they're multiplied, so that tiny ones don't underflow.
   var error = 0.0, avoidable = 0.0, discrimination = 0.0, start = 0
   for pool in curve {
+    is_right = are_equal(pool.lowest, pool.frequency) and are_equal(pool.highest, pool.frequency)
     for case in sorted[start..start + pool.count] {
       share = case.weight / total
       stated_error = squared_error(case.prediction, case.happened)
       error += share * stated_error
+      if is_right { continue }
       avoidable += share * (stated_error - squared_error(pool.frequency, case.happened))
     }
 
