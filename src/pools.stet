@@ -25,17 +25,6 @@ data Tally {
   frequency: Probability,
 }
 
-fn Tally.of(case: Case) -> Tally {
-  Tally {
-    lowest: case.prediction,
-    highest: case.prediction,
-    count: 1,
-    happened: Sum(if case.happened { case.weight } else { 0.0 }),
-    missed: Sum(if case.happened { 0.0 } else { case.weight }),
-    frequency: if case.happened { 1.0 } else { 0.0 },
-  }
-}
-
 fn Tally.pool(self) -> Pool {
   Pool {
     lowest: @lowest,
@@ -95,28 +84,58 @@ fn push_rising(edit tallies: List<Tally>, tally: Tally) {
   tallies.push(top)
 }
 
+// Returns the cases from `start` on that are sure to share a pool. Equal predictions are gathered
+// before they meet the curve, because a join is never undone, and the first few of them could cause
+// one that all of them together wouldn't.
+fn gathered(sorted: [Case], start: Int) -> Tally {
+  require 0 <= start < sorted.size
+  claim spans(result, sorted, start + result.count)
+  claim start + result.count == sorted.size
+    or sorted[start + result.count].prediction != result.highest
+
+  var happened = Sum(), missed = Sum(), end = start, has_miss = false
+  loop {
+    case = sorted[end]
+    happened.add(if case.happened { case.weight } else { 0.0 })
+    missed.add(if case.happened { 0.0 } else { case.weight })
+    has_miss = has_miss or not case.happened
+    end += 1
+    if end == sorted.size { break }
+    next = sorted[end]
+    if next.prediction == case.prediction { continue }
+
+    // The curve can't rise after hits alone, or to a miss alone. Seeing that here is just faster.
+    is_alone = end + 1 == sorted.size or sorted[end + 1].prediction != next.prediction
+    if not is_alone or (has_miss and next.happened) { break }
+  }
+
+  Tally {
+    lowest: sorted[start].prediction,
+    highest: sorted[end - 1].prediction,
+    count: end - start,
+    happened,
+    missed,
+    frequency: frequency_of(happened, missed),
+  }
+}
+
 // Returns the reliability curve of valid cases that are in the order of their predictions.
 pub fn pool_sorted(sorted: [Case]) -> List<Pool> {
   require sorted.size > 0
   proved require is_in_order(sorted)
   claim rises(result) and partitions(result, sorted)
 
-  // Equal predictions are gathered before they meet the curve, because a join is never undone, and
-  // the first few of them could cause one that all of them together wouldn't.
-  var tallies = List<Tally>(), tied = Tally.of(sorted[0])
-  for at in 1..sorted.size {
-    invariant tiles(tallies, sorted, at - tied.count) and spans(tied, sorted, at)
+  var tallies = List<Tally>(), start = 0
+  while start < sorted.size {
+    invariant tiles(tallies, sorted, start) and rises(pools_of(tallies))
 
-    next = Tally.of(sorted[at])
-    if next.lowest == tied.highest {
-      tied = joined(tied, next)
-    } else {
-      push_rising(edit tallies, tied)
-      tied = next
-    }
+    decreases sorted.size - start
+
+    tally = gathered(sorted, start)
+    push_rising(edit tallies, tally)
+    start += tally.count
   }
 
-  push_rising(edit tallies, tied)
   proof tiles_partition(tallies, sorted, sorted.size)
   tallies.map(tally => tally.pool())
 }

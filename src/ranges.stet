@@ -61,9 +61,7 @@ fn pieces(sorted: [Case], curve: [Pool]) -> List<Piece> {
   var found = List<Piece>(), start = 0
   for pool in curve {
     members = sorted[start..start + pool.count]
-    for part in members.chunks_by(
-      case => (is_above(pool.frequency, case.prediction), side_of(case.prediction))
-    ) {
+    for part in parts(members, pool.frequency) {
       range = summarize(part)
       found.push(Piece {
         start,
@@ -78,6 +76,21 @@ fn pieces(sorted: [Case], curve: [Pool]) -> List<Piece> {
   }
 
   found
+}
+
+// Cuts a pool's sorted cases where it crosses the diagonal, and on each side of one half.
+fn parts(members: [Case], frequency: F64) -> List<[Case]> {
+  cuts = [
+    0,
+    members.partition_point(case => is_above(frequency, case.prediction)),
+    members.partition_point(case => side_of(case.prediction) == :unlikely),
+    members.partition_point(case => side_of(case.prediction) != :likely),
+    members.size,
+  ].sorted()
+
+  List
+    .filled_by(cuts.size - 1, at => members[cuts[at]..cuts[at + 1]])
+    .filter(part => not part.is_empty())
 }
 
 fn summarize(sorted: [Case]) -> Range {
