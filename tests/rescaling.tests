@@ -227,3 +227,8 @@ test "rescaling leaves the p-value as it was" (seed: Int) {
   expect check(rescaled(cases, any_factor(seed)), touchy).miscalibration_p_value
     == check(cases, touchy).miscalibration_p_value
 }
+
+test "the evidence against nearly certain predictions doesn't rest on their mean's last digit" {
+  cases = [hit(0.1, 0.7), hit(0.9999999999999999), miss(1.0, 0.1), hit(1.0, 2.0), miss(0.0, 2.0)]
+  expect overconfident_spans(cases, F64(each(1..=30)) / 10.0) == overconfident_spans(cases, 1.0)
+}
