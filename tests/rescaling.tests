@@ -1,5 +1,6 @@
 // Only the ratios of weights count, though most weights and their sums are rounded.
 import calibration { Band, Case, Options, Range, Verdict, check, fit_correction, reliability_curve }
+import random
 import ./samples { Samples, any_factor, full_of_ties, hit, miss, repeated, rescaled }
 
 const last_digits = 1e-15
@@ -161,12 +162,15 @@ fn expect_same_ranges(after: [Range], before: [Range]) {
   }
 }
 
-test "rescaling leaves the ranges as they were" (seed: Int) {
-  cases = full_of_ties(seed)
+fn expect_ranges_kept(cases: [Case], factor: F64) {
   before = check(cases, touchy)
-  after = check(rescaled(cases, any_factor(seed)), touchy)
+  after = check(rescaled(cases, factor), touchy)
   expect_same_ranges(after.overconfident, before.overconfident)
   expect_same_ranges(after.underconfident, before.underconfident)
+}
+
+test "rescaling leaves the ranges as they were" (seed: Int) {
+  expect_ranges_kept(full_of_ties(seed), any_factor(seed))
 }
 
 test "a certain prediction that's right apart from rounding is in no range" {
@@ -231,4 +235,20 @@ test "rescaling leaves the p-value as it was" (seed: Int) {
 test "the evidence against nearly certain predictions doesn't rest on their mean's last digit" {
   cases = [hit(0.1, 0.7), hit(0.9999999999999999), miss(1.0, 0.1), hit(1.0, 2.0), miss(0.0, 2.0)]
   expect overconfident_spans(cases, F64(each(1..=30)) / 10.0) == overconfident_spans(cases, 1.0)
+}
+
+const nearly_certain: List<F64> = [0.0, 1e-200, 0.9999999999999998, 0.9999999999999999, 1.0]
+
+test "rescaling leaves the ranges of nearly certain predictions as they were" (seed: Int) {
+  var rng = random.new(seed)
+  cases = List.filled_by(2 + rng.below(8), _ => {
+    prediction = nearly_certain[rng.below(nearly_certain.size)]
+
+    // Only a light surprise is weak enough evidence to be in doubt.
+    is_surprise = rng.chance(0.3)
+    weight = F64(1 + rng.below(5)) * if is_surprise { 0.01 } else { 1.0 }
+    Case { prediction, happened: (prediction > 0.5) != is_surprise, weight }
+  })
+
+  expect_ranges_kept(cases + repeated(0.5, 1, 2), any_factor(seed))
 }
