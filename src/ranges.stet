@@ -6,7 +6,7 @@
 import ./cases { Case }
 import ./chance
 import ./pools { Pool }
-import ./rounding { Sum, are_equal, is_above, sum_of }
+import ./rounding { Sum, is_above, sum_of }
 
 // The cases whose predictions are from `lowest` to `highest`, including both.
 pub data Range {
@@ -47,7 +47,8 @@ pub fn find(sorted: [Case], curve: [Pool], simulated: [F64], significance: F64) 
   for run in all_pieces.chunks_by(piece => (piece.side, piece.lean)) {
     strong = run.filter(piece => chance.p_value(piece.evidence, simulated) <= significance)
     if strong.is_empty() { continue }
-    ranges.push(summarize(sorted[strong[0].start..strong[strong.size - 1].end]))
+    (range, _) = summarize(sorted[strong[0].start..strong[strong.size - 1].end])
+    ranges.push(range)
   }
 
   ranges
@@ -62,13 +63,13 @@ fn pieces(sorted: [Case], curve: [Pool]) -> List<Piece> {
   for pool in curve {
     members = sorted[start..start + pool.count]
     for part in parts(members, pool.frequency) {
-      range = summarize(part)
+      (range, evidence) = summarize(part)
       found.push(Piece {
         start,
         end: start + part.size,
         side: side_of(range.lowest),
         lean: range.lean(),
-        evidence: effective_count(part) * divergence(range.observed, range.stated),
+        evidence,
       })
 
       start += part.size
@@ -93,7 +94,9 @@ fn parts(members: [Case], frequency: F64) -> List<[Case]> {
     .filter(part => not part.is_empty())
 }
 
-fn summarize(sorted: [Case]) -> Range {
+// Returns the range of cases that are all on one side of one half, and the evidence that it's
+// wrong.
+fn summarize(sorted: [Case]) -> (Range, F64) {
   lowest = sorted[0].prediction
   highest = sorted[sorted.size - 1].prediction
   var happened = Sum(), missed = Sum()
@@ -103,27 +106,37 @@ fn summarize(sorted: [Case]) -> Range {
   }
 
   total = happened.value() + missed.value()
-  mean = sum_of(sorted, case => case.weight / total * case.prediction)
-  Range {
+
+  // The mean distance from certainty keeps the digits that a mean near 1 would round away.
+  doubt = sum_of(sorted, case => case.weight / total * min(case.prediction, 1.0 - case.prediction))
+  is_likely = side_of(lowest) == :likely
+  range = Range {
     lowest,
     highest,
     count: sorted.size,
-    // Rounding could otherwise take the mean of several ones above 1.
-    stated: mean.clamp(lowest, highest),
+    // Rounding could otherwise take the mean of equal predictions off them.
+    stated: (if is_likely { 1.0 - doubt } else { doubt }).clamp(lowest, highest),
     observed: happened.value() / total,
   }
+
+  if range.lean() == :exact { return (range, 0.0) }
+  gap = if is_likely {
+    divergence(missed.value() / total, doubt)
+  } else {
+    divergence(range.observed, range.stated)
+  }
+
+  (range, effective_count(sorted, total) * gap)
 }
 
 // The number of equally weighted cases that would say as much as these do.
-fn effective_count(cases: [Case]) -> F64 {
-  total = cases.sum(case => case.weight)
-  1.0 / cases.sum(case => (case.weight / total).powi(2))
+fn effective_count(cases: [Case], total_weight: F64) -> F64 {
+  1.0 / cases.sum(case => (case.weight / total_weight).powi(2))
 }
 
 // The Kullback-Leibler divergence. Unlike a plain gap, it sees that 5% is far from 0.1%, and that
 // 55% is near 50%. It's infinite if something happened that was said to be impossible.
 fn divergence(observed: F64, stated: F64) -> F64 {
-  if are_equal(observed, stated) { return 0.0 }
   surprise(observed, stated) + surprise(1.0 - observed, 1.0 - stated)
 }
 
