@@ -8,6 +8,9 @@
 - **Overconfident compared with what?** Here it means closer to certainty than the outcomes justify:
   too high above one half, or too low below it. For rare events, some people measure from the base
   rate instead. Ranges that are wrong the other way are returned too, as underconfident.
+- **Does the limit for equal numbers apply when every weight is 1?** Here it does, or rescaling
+  could change a finding. So a prediction of 0.7000000000000001 is exactly right if 7 of 10
+  happened, and from about ten million cases, two different frequencies can count as equal.
 
 ## Rules that must always hold
 1. Every case belongs to exactly one pool, and equal predictions always share a pool.
@@ -26,11 +29,13 @@
   held-out ones out, and it isn't fitted again afterward.
 - Where the fitted curve is equal to 0 or 1, the correction adds one imaginary case that went the
   other way, so four hits out of four become 0.8. The curve in the report is left as it is.
-- Neighboring pools with equal frequencies are joined, in the curve and in the correction.
+- A simulated score, gain or piece of evidence ties with the real one if they're within about 1e-7
+  of their size, and a tie is put down to chance.
 - A range never crosses one half. Predictions of exactly one half that are off are underconfident,
   whichever way they're off.
 - A range runs from its first to its last piece of strong evidence, and may include weaker pieces
-  that lean the same way. It describes its cases together, and not each prediction in it.
+  that lean the same way. It describes its cases together, and not each prediction in it. A piece
+  whose predictions equal what happened leans neither way, and is in no range.
 - A held-out share is rounded to the nearest case, but leaves at least one case on each side. So
   `check` and `fit_correction` refuse a single case.
 - A weight above 1e290 is refused, because a sum of such weights could overflow.

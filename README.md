@@ -59,6 +59,19 @@ Predictions are from 0 to 1, and weights are above 0. A bad case makes the call 
 position. A weight says how much one event matters, so enter ten events as ten cases. All that's
 said about chance assumes that the events are independent.
 
+## What counts as equal
+**Two numbers count as equal if they differ by at most 1e-14 of the larger.** That goes for
+frequencies, the limits of bands, a prediction beside a frequency, and the trial's two errors. So
+1e-20 and 2e-20 stay apart, and so do 1 - 1e-13 and 1 - 2e-13, but 1 - 1e-15 counts as 1.
+
+Neighboring pools with equal frequencies are one pool, in the curve and in the correction. A limit
+that equals its band's frequency is moved out to it, so `low <= frequency <= high` says whether a
+point is inside.
+
+Multiplying every weight by the same number leaves the pools, the ranges, the verdict and the points
+outside their bands as they were. A difference that's itself close to the limit can go either way,
+and so can a tie that rests on a number below 1e-300, where floats run out of digits.
+
 ## Options
 Pass them as in `calibration.check(cases, calibration.Options { hold_out: :last(100) })`.
 
@@ -72,17 +85,21 @@ Pass them as in `calibration.check(cases, calibration.Options { hold_out: :last(
 ## What's proved
 These hold, with rounding, for every call that returns.
 - Every case is in exactly one pool, equal predictions share a pool, and each pool counts just its
-  own cases. Each pool's frequency is above the one before. `reliability_curve` refuses a list only
-  if it's empty or has a bad case.
+  own cases. Each pool's frequency is above the one before, by more than counts as equal.
+  `reliability_curve` refuses a list only if it's empty or has a bad case.
+- A band's frequency is beyond one of its limits only by more than counts as equal.
 - A correction accepts every prediction from 0 to 1, never reverses the order of two, and never
   leaves that range. That includes one that was restored from rows.
 - Which cases are held out depends only on their number and the options. Changing the held-out cases
   can't change the correction, and the other cases affect the trial only through the correction.
-- The verdict is `:helps` only if the trial's error fell, and `:hurts` only if it rose.
+- The verdict is `:helps` only if the trial's error fell, and `:hurts` only if it rose, by more than
+  counts as equal.
 
 ## What's only tested
 - That the frequencies are the best rising fit, against the textbook formula. That each is from 0 to
   1 is checked at run time.
+- That rescaling the weights keeps the pools, the ranges, the verdict and the points outside their
+  bands, and that frequencies which really differ stay apart.
 - That the scores match their definitions, add up, and are never negative.
 - The correction's values, and the trial's errors.
 - The bands, the p-value, the ranges and the rest of the verdict, against binomial probabilities and

@@ -1,8 +1,8 @@
 // Keeps rounding from deciding anything. Weights such as 0.1 aren't exact, so numbers that should
 // be equal can differ in their last digits, and differently at each scale of the weights.
 
-// Rounding puts up to about 2e-15 between two equal ratios of Sums. That's a share of their size,
-// so that numbers near 0 stay apart.
+// A share of the larger number, so that numbers near 0 stay apart. Two equal ratios of Sums can
+// differ by about a fifth of this.
 const tolerance = 1e-14
 
 // Whether `value` is above `other` by more than rounding explains.
