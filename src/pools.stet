@@ -190,8 +190,6 @@ pub spec fn rises(pools: [Pool]) -> Bool {
 proof fn steps_add_up(lowest: Probability, lower: Probability, higher: Probability) {
   require lowest <= lower, is_above(higher, lower)
   claim really_rises(lowest, higher)
-
-  prove higher - lower <= higher - lowest
 }
 
 spec fn fits_above(tallies: [Tally], top: Tally) -> Bool {
