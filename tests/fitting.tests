@@ -1,6 +1,6 @@
 import calibration { Case, InvalidCases, InvalidOptions, Options, fit_correction }
 import ./samples {
-  Samples, WildSamples, cases_of, hit, miss, repeated, wild_cases_of, wild_predictions,
+  Samples, WildSamples, cases_of, hit, miss, repeated, rescaled, wild_cases_of, wild_predictions,
 }
 
 // The rows of a correction that's fitted to exactly these cases.
@@ -18,6 +18,20 @@ test "a run of misses or hits isn't corrected to certainty" {
   cases = repeated(0.1, 0, 3) + repeated(0.5, 1, 2) + repeated(0.9, 4, 4)
   expect fitted_rows(cases) == [(0.1, 0.1, 0.25), (0.5, 0.5, 0.5), (0.9, 0.9, 0.8)]
   expect fitted_rows([hit(0.9, 7.0)]) == [(0.9, 0.9, 0.5)]
+}
+
+test "a run gets one imaginary case of its average weight, however long it is" {
+  count = each(1, 2, 50, 51, 999, 20_000)
+  weight = each(1.0, 0.25, 8.0)
+  expect fitted_rows(rescaled(repeated(0.1, 0, count), weight))
+    == [(0.1, 0.1, 1.0 / F64(count + 1))]
+  expect fitted_rows(rescaled(repeated(0.9, count, count), weight))
+    == [(0.9, 0.9, F64(count) / F64(count + 1))]
+}
+
+test "a pool with both outcomes gets no imaginary case, however rare one of them is" {
+  cases = [hit(0.1), miss(0.1, 1e12 - 1.0), hit(0.9, 1e12 - 1.0), miss(0.9)]
+  expect fitted_rows(cases) == [(0.1, 0.1, 1e-12), (0.9, 0.9, 0.999999999999)]
 }
 
 test "one lucky hit at the top joins the pool below" {

@@ -60,6 +60,29 @@ test "one heavy miss isn't evidence, but many light ones are" {
   expect spans(check(light + repeated(0.2, 20, 100), quick).overconfident) == [(0.8, 0.8)]
 }
 
+test "the luck of one heavy case doesn't drown a fault elsewhere" {
+  // The cases at 0.8 are worth about one and a half draws, and not 101.
+  cases = repeated(0.8, 80, 100) + [hit(0.8, 500.0)] + repeated(0.2, 45, 100)
+  expect spans(check(cases, quick).overconfident) == [(0.2, 0.2)]
+}
+
+// The other case is certain, so honest predictions look this bad just when this one misses.
+fn is_one_miss_enough(prediction: F64, significance: F64) -> Bool {
+  report = check([miss(prediction), hit(1.0)], Options { significance, rounds: 9999 })
+  not report.overconfident.is_empty()
+}
+
+// A range is reported if its chance is within the significance. Each of these is over three
+// standard deviations from that line.
+test is_one_miss_enough {
+  0.94, 0.05  => false
+  0.96, 0.05  => true
+  0.78, 0.2   => false
+  0.82, 0.2   => true
+  0.985, 0.01 => false
+  0.994, 0.01 => true
+}
+
 test "exaggerated predictions are caught on both sides, and corrected" {
   cases =
     drawn(each(0..3), 8000, chance => chance.powi(3) / (chance.powi(3) + (1.0 - chance).powi(3)))

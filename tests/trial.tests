@@ -1,6 +1,6 @@
 import calibration { Case, InvalidOptions, Options, Verdict, fit_correction }
 import random
-import ./samples { drawn, hit, miss, repeated }
+import ./samples { drawn, hit, miss, repeated, rescaled }
 
 fn verdict(fitting: [Case], judging: [Case]) -> Verdict {
   fit_correction(fitting + judging, Options { hold_out: :last(judging.size) }).trial.verdict
@@ -31,6 +31,20 @@ test "a gain that ties with luck's limit is unclear, in whatever order the cases
 
 test "a few lucky cases settle nothing, however heavy they are" {
   judging = repeated(0.9, 0, 2).map(case => Case { ..case, weight: 1000.0 })
+  expect verdict(repeated(0.9, 6, 10), judging) == :unclear
+}
+
+test "many light cases can't hide what the heavy ones show" {
+  // The light ones break even. Counted like the others, they'd let luck move the hits by about 50.
+  light = rescaled(repeated(0.9, 2250, 3000), 1e-6)
+  expect verdict(repeated(0.9, 6, 10), repeated(0.9, 60, 100) + light) == :helps
+  expect verdict(repeated(0.9, 6, 10), repeated(0.9, 90, 100) + light) == :hurts
+}
+
+test "many light cases can't settle what a few heavy ones leave open" {
+  // At 75%, luck gives more than two misses in four 5% of the time, and none 32% of the time.
+  (heavy_hits, light_hits) = each((2, 50), (3, 100))
+  judging = repeated(0.9, heavy_hits, 4) + rescaled(repeated(0.9, light_hits, 100), 1e-6)
   expect verdict(repeated(0.9, 6, 10), judging) == :unclear
 }
 
