@@ -1,0 +1,151 @@
+// A slow and plain version of the package, written from README.md and NOTES.md. It shares only the
+// random generators with the real one, so that both see the same simulated outcomes.
+//
+// It's for whole weights, and for predictions and significances in thousandths, where ties are
+// exact.
+import calibration { Case, Options, Range }
+import ../src/chance { generator }
+
+fn weight(cases: [Case]) -> F64 { cases.sum(case => case.weight) }
+
+fn mean(cases: [Case], value: fn(Case) -> F64) -> F64 {
+  cases.sum(case => case.weight * value(case)) / weight(cases)
+}
+
+fn outcome(case: Case) -> F64 {
+  if case.happened { 1.0 } else { 0.0 }
+}
+
+fn frequency(cases: [Case]) -> F64 { mean(cases, outcome) }
+
+fn thousandths(number: F64) -> F64 { (number * 1000.0).round() }
+
+// Joins neighboring groups until their frequencies rise.
+fn rising(groups: [List<Case>]) -> List<List<Case>> {
+  var joined = List<List<Case>>()
+  for group in groups {
+    var top = copy group
+    while joined.last() is some(below) and frequency(below) > frequency(top) - 1e-13 {
+      top = below + top
+      _ = joined.pop()
+    }
+
+    joined.push(top)
+  }
+
+  joined
+}
+
+// Returns the cases of each pool, in the order of their predictions.
+fn pools(cases: [Case]) -> List<List<Case>> {
+  sorted = cases.sorted_by(case => case.prediction)
+  rising(sorted.chunks_by(case => case.prediction).map(group => copy group))
+}
+
+// Returns the pools of each round in which every prediction is right.
+fn honest_rounds(cases: [Case], options: Options) -> List<List<List<Case>>> {
+  sorted = cases.sorted_by(case => case.prediction)
+  List.filled_by(options.rounds, round => {
+    var rng = generator(options.seed, :honest_outcomes, round)
+    pools(sorted.map(case => Case { ..case, happened: rng.chance(case.prediction) }))
+  })
+}
+
+// The real value counts as one of the rounds, and a tie is put down to chance.
+fn share_as_large(real: F64, simulated: [F64]) -> F64 {
+  F64(1 + simulated.count(value => value >= real * (1.0 - 1e-7))) / F64(1 + simulated.size)
+}
+
+// How many rounds, counting the real one, make up half the significance.
+fn rare_count(options: Options) -> Int {
+  Int(thousandths(options.significance)) * (options.rounds + 1) / 2000
+}
+
+fn miscalibration(curve: [List<Case>]) -> F64 {
+  avoidable = curve.sum(pool => {
+    best = frequency(pool)
+    pool.sum(case => case.weight * (error(case.prediction, case) - error(best, case)))
+  })
+
+  avoidable / curve.sum(pool => weight(pool))
+}
+
+fn error(prediction: F64, case: Case) -> F64 { (prediction - outcome(case)).powi(2) }
+
+pub fn p_value(cases: [Case], options: Options) -> F64 {
+  simulated = honest_rounds(cases, options).map(curve => miscalibration(curve))
+  share_as_large(miscalibration(pools(cases)), simulated)
+}
+
+fn heights(curve: [List<Case>], points: [F64]) -> List<F64> {
+  tops = curve.map(pool => (pool[pool.size - 1].prediction, frequency(pool)))
+  points.map(point => tops.filter(top => top.0 >= point)[0].1)
+}
+
+// Returns the frequency, the low limit and the high limit at each point.
+pub fn bands(cases: [Case], options: Options, points: [F64]) -> List<(F64, F64, F64)> {
+  real = heights(pools(cases), points)
+  rounds = honest_rounds(cases, options).map(curve => heights(curve, points))
+  rank = rare_count(options) - 1
+  List.filled_by(points.size, at => {
+    ascending = rounds.map(round => round[at]).sorted()
+    (real[at], ascending[rank], ascending.reversed()[rank])
+  })
+}
+
+fn sign(number: F64) -> Int { Int(number > 0.0) - Int(number < 0.0) }
+
+// It's 1 above one half, and -1 below.
+fn side(case: Case) -> Int { sign(case.prediction - 0.5) }
+
+// It's 1 if the predictions are too high, and -1 if they're too low.
+fn lean(cases: [Case]) -> Int {
+  sign(cases.sum(case => case.weight * (thousandths(case.prediction) - 1000.0 * outcome(case))))
+}
+
+fn pieces(curve: [List<Case>]) -> List<List<Case>> {
+  curve.flat_map(pool => {
+    height = frequency(pool)
+    pool.chunks_by(case => (side(case), case.prediction < height)).map(piece => copy piece)
+  })
+}
+
+// Kish's effective sample size, times the Kullback-Leibler divergence.
+fn evidence(piece: [Case]) -> F64 {
+  if lean(piece) == 0 { return 0.0 }
+  stated = mean(piece, case => case.prediction)
+  observed = frequency(piece)
+  var divergence = 0.0
+  if observed > 0.0 { divergence += observed * (observed / stated).ln() }
+  if observed < 1.0 {
+    divergence += (1.0 - observed) * ((1.0 - observed) / (1.0 - stated)).ln()
+  }
+
+  weight(piece).powi(2) / piece.sum(case => case.weight.powi(2)) * divergence
+}
+
+// Returns the overconfident ranges, and the underconfident ones.
+pub fn ranges(cases: [Case], options: Options) -> (List<Range>, List<Range>) {
+  strongest = honest_rounds(cases, options)
+    .map(curve => pieces(curve).map(piece => evidence(piece)).sorted().reversed()[0])
+
+  var overconfident = List<Range>(), underconfident = List<Range>()
+  for run in pieces(pools(cases)).chunks_by(piece => (side(piece[0]), lean(piece))) {
+    is_strong = run.map(piece => share_as_large(evidence(piece), strongest) <= options.significance)
+    first = is_strong.find(true) else continue
+    last = is_strong.size - 1 - (is_strong.reversed().find(true) else panic("one was found"))
+    members = run[first..last + 1].flat_map(piece => piece)
+    range = Range {
+      lowest: members[0].prediction,
+      highest: members[members.size - 1].prediction,
+      count: members.size,
+      stated: mean(members, case => case.prediction),
+      observed: frequency(members),
+    }
+
+    edit kind = if side(members[0]) == lean(members) { overconfident } else { underconfident }
+    kind.push(range)
+  }
+
+  (overconfident, underconfident)
+}
