@@ -1,7 +1,8 @@
 // Compares the package with its plain version, number for number.
-import calibration { Case, Options, Range, check }
+import calibration { Case, Options, Range, TestedCorrection, check, fit_correction }
 import random
 import ./plain
+import ./samples { repeated }
 
 const last_digits = 1e-13
 
@@ -26,7 +27,12 @@ fn any_cases(edit rng: random.Rng, count: Size) -> List<Case> {
 // With few rounds, a rank that's off by one shows.
 fn any_options(edit rng: random.Rng) -> Options {
   (significance, fewest) = [(0.02, 99), (0.05, 39), (0.1, 19), (0.25, 7), (0.8, 2)][rng.below(5)]
-  Options { significance, rounds: fewest + rng.below(2) * rng.below(45), seed: rng.below(1000) }
+  Options {
+    hold_out: :random_share([0.1, 0.25, 0.5, 0.9][rng.below(4)]),
+    significance,
+    rounds: fewest + rng.below(2) * rng.below(45),
+    seed: rng.below(1000),
+  }
 }
 
 fn expect_ranges(found: [Range], expected: [Range]) {
@@ -37,6 +43,27 @@ fn expect_ranges(found: [Range], expected: [Range]) {
     expect range.stated.is_near(expected[at].stated, last_digits)
     expect range.lowest <= range.stated <= range.highest
   }
+}
+
+fn expect_plain_correction(fitted: TestedCorrection, cases: [Case], options: Options) {
+  var fitting = List<Case>(), judging = List<Case>()
+  for at, case in cases {
+    if fitted.is_held_out[at] { judging.push(case) } else { fitting.push(case) }
+  }
+
+  rows = plain.rows(fitting)
+  expect fitted.correction.rows.map(row => (F64(row.lowest), F64(row.highest)))
+    == rows.map(row => (row.0, row.1))
+
+  for prediction in [0.0, 1.0][..] + cases.map(case => case.prediction) {
+    expect fitted.correction.apply(prediction)
+      .is_near(plain.corrected(rows, prediction), last_digits)
+  }
+
+  trial = plain.trial(judging, judging.map(case => plain.corrected(rows, case.prediction)), options)
+  expect fitted.trial.count == trial.count and fitted.trial.verdict == trial.verdict
+  expect fitted.trial.error_before.is_near(trial.error_before, last_digits)
+  expect fitted.trial.error_after.is_near(trial.error_after, last_digits)
 }
 
 fn expect_plain_report(seed: Int, count: Size) {
@@ -51,13 +78,12 @@ fn expect_plain_report(seed: Int, count: Size) {
   (overconfident, underconfident) = plain.ranges(cases, options)
   expect_ranges(report.overconfident, overconfident)
   expect_ranges(report.underconfident, underconfident)
+  expect_plain_correction(report.fitted, cases, options)
 }
 
 type Few = Int where 2 <= it <= 60
 
-test "the p-value, the bands and the ranges are the plain version's" (seed: Int, count: Few) {
-  expect_plain_report(seed, count)
-}
+test "a report is the plain version's" (seed: Int, count: Few) { expect_plain_report(seed, count) }
 
 test "that holds for a spread of sizes, which every run tries" {
   set_time_limit(120s)
@@ -67,4 +93,24 @@ test "that holds for a spread of sizes, which every run tries" {
 test "that holds for reports on thousands of cases" {
   set_time_limit(120s)
   for seed in 0..12 { expect_plain_report(seed, 2000) }
+}
+
+test "a correction with many rows, judged on thousands of cases, is the plain version's" {
+  // Each hundredth is about two points too high, which is near what luck could explain.
+  var rng = random.new(each(0..4))
+  cases = List.filled_by(6000, at => {
+    percent = 3 + at % 95
+    Case {
+      prediction: F64(percent) / 100.0,
+      happened: rng.chance(F64(percent - 2) / 100.0),
+      weight: F64(1 + rng.below(3)),
+    }
+  })
+
+  exact =
+    List.filled_by(95, at => repeated(F64(3 + at) / 100.0, 1 + at, 100)).flat_map(same => same)
+  options = Options { hold_out: :last(cases.size), rounds: 39, significance: 0.1 }
+  fitted = fit_correction(exact + cases, options)
+  expect fitted.correction.rows.size == 95
+  expect_plain_correction(fitted, exact + cases, options)
 }

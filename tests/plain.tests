@@ -3,7 +3,7 @@
 //
 // It's for whole weights, and for predictions and significances in thousandths, where ties are
 // exact.
-import calibration { Case, Options, Range }
+import calibration { Case, Options, Range, Trial, Verdict }
 import ../src/chance { generator }
 
 fn weight(cases: [Case]) -> F64 { cases.sum(case => case.weight) }
@@ -148,4 +148,61 @@ pub fn ranges(cases: [Case], options: Options) -> (List<Range>, List<Range>) {
   }
 
   (overconfident, underconfident)
+}
+
+// Returns the lowest and highest prediction of each row, and what they become.
+pub fn rows(fitting: [Case]) -> List<(F64, F64, F64)> {
+  doubted = pools(fitting).map(pool => {
+    if pool.any(case => case.happened != pool[0].happened) { return copy pool }
+    last = pool[pool.size - 1]
+    pool + [Case { ..last, happened: not last.happened, weight: weight(pool) / F64(pool.size) }]
+  })
+
+  rising(doubted).map(pool => (pool[0].prediction, pool[pool.size - 1].prediction, frequency(pool)))
+}
+
+// Follows straight lines through both ends of every row, and is flat beyond them.
+pub fn corrected(table: [(F64, F64, F64)], prediction: F64) -> F64 {
+  corners = table.flat_map(((lowest, highest, value)) => {
+    ends: List<(F64, F64)> = [(lowest, value), (highest, value)]
+    ends
+  })
+
+  (left, low) = corners.last_where(corner => corner.0 <= prediction) else return table[0].2
+  (right, high) = corners.first_where(corner => corner.0 > prediction) else return low
+  low + (high - low) * (prediction - left) / (right - left)
+}
+
+// Returns how the cases do when their predictions are replaced by `new`.
+pub fn trial(judging: [Case], new: [F64], options: Options) -> Trial {
+  real = errors(judging, new)
+  gain = real.0 - real.1
+  lucky_gains = List.filled_by(options.rounds, round => {
+    var rng = generator(options.seed, :trial, round), redrawn = List<Case>()
+    for at, case in judging {
+      redrawn.push(Case { ..case, happened: rng.chance((case.prediction + new[at]) / 2.0) })
+    }
+
+    (before, after) = errors(redrawn, new)
+    before - after
+  })
+
+  as_good = lucky_gains.count(lucky => lucky >= gain - 1e-7 * gain.abs())
+  as_bad = lucky_gains.count(lucky => lucky <= gain + 1e-7 * gain.abs())
+  verdict: Verdict = if gain > 1e-14 and as_good < rare_count(options) {
+    :helps
+  } else if gain < -1e-14 and as_bad < rare_count(options) {
+    :hurts
+  } else {
+    :unclear
+  }
+
+  Trial { count: judging.size, error_before: real.0, error_after: real.1, verdict }
+}
+
+// Returns the mean error of the cases' own predictions, and that of the new ones.
+fn errors(cases: [Case], new: [F64]) -> (F64, F64) {
+  var after = 0.0
+  for at, case in cases { after += case.weight * error(new[at], case) }
+  (mean(cases, case => error(case.prediction, case)), after / weight(cases))
 }
