@@ -6,6 +6,7 @@
 import parallel
 import random
 import ./options { InvalidOptions, Options }
+import ./rounding { is_above }
 
 // Far more than rounding puts between two equal sums, and far less than chance does.
 const tie_tolerance = 1e-7
@@ -28,11 +29,11 @@ pub type Simulation {
 
 pub fn Simulation.new(options: Options) -> Simulation fails InvalidOptions {
   if not (0.0 < options.significance < 1.0) { fail :bad_significance }
-  tail = Int(options.significance * F64(options.rounds + 1) / 2.0)
+  rare_rounds = options.significance * F64(options.rounds + 1)
 
   // No value could then be rare enough to count, and that would look like a clean result.
-  if tail == 0 { fail :too_few_rounds }
-  Simulation { seed: options.seed, rounds: options.rounds, tail }
+  if is_above(2.0, rare_rounds) { fail :too_few_rounds }
+  Simulation { seed: options.seed, rounds: options.rounds, tail: max(Int(rare_rounds / 2.0), 1) }
 }
 
 // Returns the result of each round. They run on all cores, and don't depend on how many there are.

@@ -82,3 +82,16 @@ test "a significance that can't be reached is refused" {
   expect fit_correction(cases, Options { rounds: each(0, 38) }) fails InvalidOptions.too_few_rounds
   expect fit_correction(cases, Options { rounds: 39 }) succeeds
 }
+
+test "the fewest rounds for a significance are enough, however the significance was rounded" {
+  // 2 / 161, times 161, is just under 2.
+  cases = repeated(0.5, 2, 4)
+  for rounds in 2..400 {
+    significance = 2.0 / F64(rounds + 1)
+    expect fit_correction(cases, Options { significance, rounds }) succeeds
+    expect fit_correction(cases, Options {
+      significance,
+      rounds: rounds - 1,
+    }) fails InvalidOptions.too_few_rounds
+  }
+}
