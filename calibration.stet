@@ -37,6 +37,7 @@ pub type InvalidOptions = choices.InvalidOptions
 // if you need just the curve, the scores or the correction, call the function for that.
 pub fn check(cases: [Case], options: Options = Options {}) -> Report
     fails InvalidCases | InvalidOptions {
+  claim succeeds == (cases.size > 0 and input.are_valid(cases) and options.suit(cases.size))
   claim if succeeds {
     pooling.rises(result.curve) and pooling.partitions(result.curve, cases)
   }
@@ -62,6 +63,8 @@ pub fn reliability_curve(cases: [Case]) -> List<Pool> fails InvalidCases {
 
 // Divides the squared error into miscalibration, discrimination and uncertainty.
 pub fn decompose(cases: [Case]) -> Scores fails InvalidCases {
+  claim succeeds == (cases.size > 0 and input.are_valid(cases))
+
   input.validate(cases)
   sorted = input.in_prediction_order(cases)
   scoring.score(sorted, pooling.pool_sorted(sorted))
@@ -70,6 +73,8 @@ pub fn decompose(cases: [Case]) -> Scores fails InvalidCases {
 // Holds some cases out, fits a correction to the rest, and judges it on those that were held out.
 pub fn fit_correction(cases: [Case], options: Options = Options {}) -> TestedCorrection
     fails InvalidCases | InvalidOptions {
+  claim succeeds == (cases.size > 0 and input.are_valid(cases) and options.suit(cases.size))
+
   input.validate(cases)
   fitting.fit_and_judge(cases, options)
 }

@@ -28,6 +28,8 @@ pub type Simulation {
 } where 1 <= tail <= rounds
 
 pub fn Simulation.new(options: Options) -> Simulation fails InvalidOptions {
+  claim succeeds == options.can_simulate()
+
   if not (0.0 < options.significance < 1.0) { fail :bad_significance }
   rare_rounds = options.significance * F64(options.rounds + 1)
 

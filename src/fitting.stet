@@ -16,6 +16,7 @@ pub data TestedCorrection {
 
 pub fn fit_and_judge(cases: [Case], options: Options) -> TestedCorrection fails InvalidOptions {
   proved require input.are_valid(cases)
+  claim succeeds == options.suit(cases.size)
   claim if succeeds { result.is_held_out.size == cases.size }
 
   simulation = chance.Simulation(options)
@@ -27,6 +28,8 @@ pub fn fit_and_judge(cases: [Case], options: Options) -> TestedCorrection fails 
 
 // It isn't shown the cases, so nothing about a case can decide which side it's on.
 fn choose_held_out(total: Size, options: Options) -> List<Bool> fails InvalidOptions {
+  claim succeeds == options.hold_out.can_split(total)
+
   count = match options.hold_out {
     :last(wanted) => wanted
     :random_share(share) => {

@@ -1,4 +1,5 @@
 // The choices that a caller can make.
+import ./rounding { really_rises }
 
 // Which cases are kept out of the fit, to judge the correction.
 pub type HoldOut =
@@ -29,3 +30,23 @@ InvalidOptions is Shown {
     }
   }
 }
+
+// The options can be used on this many cases.
+pub spec fn Options.suit(self, total: Int) -> Bool {
+  @can_simulate() and @hold_out.can_split(total)
+}
+
+// There are at least 2 / significance - 1 rounds, apart from rounding.
+pub spec fn Options.can_simulate(self) -> Bool {
+  0.0 < @significance < 1.0 and not really_rises(@significance * F64(@rounds + 1), 2.0)
+}
+
+pub spec fn HoldOut.can_split(self, total: Int) -> Bool {
+  match self {
+    :random_share(share) => 0.0 < share < 1.0 and total >= 2
+    :last(count) => 0 < count < total
+  }
+}
+
+// A caller who chooses no options is never refused because of them.
+pub proof fn defaults_suit_two_or_more(total: Int) { claim Options {}.suit(total) == (total >= 2) }

@@ -27,6 +27,7 @@ data Round { heights: List<F64>, miscalibration: F64, strongest_evidence: F64 }
 
 pub fn report(cases: [Case], options: Options) -> Report fails InvalidOptions {
   proved require input.are_valid(cases)
+  claim succeeds == options.suit(cases.size)
   claim if succeeds {
     pools.rises(result.curve) and pools.partitions(result.curve, cases)
   }

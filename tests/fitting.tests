@@ -103,3 +103,8 @@ test "a fitted correction keeps order and range, even for extreme numbers" (samp
   corrected = wild_predictions.map(prediction => correction.apply(prediction))
   expect corrected.is_sorted() and corrected.all(value => 0.0 <= value <= 1.0)
 }
+
+test "the default options are those in README.md" {
+  expect Options {}
+    == Options { hold_out: :random_share(0.25), significance: 0.05, rounds: 999, seed: 0 }
+}
