@@ -74,6 +74,13 @@ pub fn decompose(cases: [Case]) -> Scores fails InvalidCases {
 pub fn fit_correction(cases: [Case], options: Options = Options {}) -> TestedCorrection
     fails InvalidCases | InvalidOptions {
   claim succeeds == (cases.size > 0 and input.are_valid(cases) and options.suit(cases.size))
+  claim if succeeds {
+    fitting.splits(result.is_held_out, cases.size, options.hold_out)
+  }
+
+  claim if succeeds {
+    result.trial.count == result.is_held_out.count(is_held => is_held)
+  }
 
   input.validate(cases)
   fitting.fit_and_judge(cases, options)

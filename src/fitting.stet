@@ -2,7 +2,7 @@
 import ./cases as input { Case }
 import ./chance
 import ./correction { Correction, Row }
-import ./options { InvalidOptions, Options }
+import ./options { HoldOut, InvalidOptions, Options }
 import ./pools { Pool }
 import ./trial { Trial, judge }
 
@@ -17,7 +17,10 @@ pub data TestedCorrection {
 pub fn fit_and_judge(cases: [Case], options: Options) -> TestedCorrection fails InvalidOptions {
   proved require input.are_valid(cases)
   claim succeeds == options.suit(cases.size)
-  claim if succeeds { result.is_held_out.size == cases.size }
+  claim if succeeds { splits(result.is_held_out, cases.size, options.hold_out) }
+  claim if succeeds {
+    result.trial.count == result.is_held_out.count(is_held => is_held)
+  }
 
   simulation = chance.Simulation(options)
   is_held_out = choose_held_out(cases.size, options)
@@ -29,6 +32,7 @@ pub fn fit_and_judge(cases: [Case], options: Options) -> TestedCorrection fails 
 // It isn't shown the cases, so nothing about a case can decide which side it's on.
 fn choose_held_out(total: Size, options: Options) -> List<Bool> fails InvalidOptions {
   claim succeeds == options.hold_out.can_split(total)
+  claim if succeeds { splits(result, total, options.hold_out) }
 
   count = match options.hold_out {
     :last(wanted) => wanted
@@ -42,6 +46,7 @@ fn choose_held_out(total: Size, options: Options) -> List<Bool> fails InvalidOpt
 
   if not (0 < count < total) { fail :bad_hold_out }
   var is_held_out = List.filled_by(total, at => at >= total - count)
+  prove is_held_out.count(is_held => is_held) == count
   if options.hold_out is :random_share(_) {
     var rng = chance.generator(options.seed, :hold_out, 0)
     rng.shuffle(edit is_held_out)
@@ -53,6 +58,7 @@ fn choose_held_out(total: Size, options: Options) -> List<Bool> fails InvalidOpt
 fn select(cases: [Case], is_held_out: [Bool], wanted: Bool) -> List<Case> {
   require is_held_out.size == cases.size
   claim identical(result, side(cases, is_held_out, wanted, cases.size))
+  claim result.size == is_held_out.count(is_held => is_held == wanted)
   claim if input.are_valid(cases) { input.are_valid(result) }
 
   var selected = List<Case>()
@@ -64,7 +70,7 @@ fn select(cases: [Case], is_held_out: [Bool], wanted: Bool) -> List<Case> {
 }
 
 fn fit(cases: [Case]) -> Correction {
-  proved require input.are_valid(cases)
+  proved require cases.size > 0 and input.are_valid(cases)
 
   curve = pools.without_certainty(pools.pool_sorted(input.in_prediction_order(cases)))
   Correction.from_rows(curve.map(row_of)) catch _ { panic("a curve's pools are in rising order") }
@@ -72,6 +78,17 @@ fn fit(cases: [Case]) -> Correction {
 
 fn row_of(pool: Pool) -> Row {
   Row { lowest: pool.lowest, highest: pool.highest, corrected: pool.frequency }
+}
+
+// As many cases are held out as were asked for, and each side has at least one.
+pub spec fn splits(is_held_out: [Bool], total: Size, hold_out: HoldOut) -> Bool {
+  count = is_held_out.count(is_held => is_held)
+  is_held_out.size == total and 0 < count < total and match hold_out {
+    :last(wanted) => count == wanted
+      and every at in 0..total { is_held_out[at] == (at >= total - wanted) }
+    :random_share(share) =>
+      count == ((share * F64(total)).round().to_int() else 0).clamp(1, total - 1)
+  }
 }
 
 // The cases before `end` that are held out, or those that aren't.

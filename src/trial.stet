@@ -20,6 +20,7 @@ fn Stake.gain(self, happened: Bool) -> F64 {
 
 // The cases have to be valid.
 pub fn judge(correction: Correction, cases: [Case], simulation: Simulation) -> Trial {
+  claim result.count == cases.size
   claim if result.verdict == :helps { really_rises(result.error_after, result.error_before) }
   claim if result.verdict == :hurts { really_rises(result.error_before, result.error_after) }
 

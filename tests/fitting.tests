@@ -55,6 +55,7 @@ fn held_out_count(total: Size, share: F64) -> Int {
 test held_out_count {
   100, 0.25 => 25
   10, 0.27  => 3
+  10, 0.23  => 2
   2, 0.01   => 1
   3, 0.99   => 2
 }
