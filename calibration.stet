@@ -43,6 +43,10 @@ pub fn check(cases: [Case], options: Options = Options {}) -> Report
   }
 
   claim if succeeds {
+    pooling.weighs(result.curve, input.in_prediction_order(cases))
+  }
+
+  claim if succeeds {
     every band in result.bands { band.is_clear_cut() }
   }
 
@@ -56,6 +60,7 @@ pub fn check(cases: [Case], options: Options = Options {}) -> Report
 pub fn reliability_curve(cases: [Case]) -> List<Pool> fails InvalidCases {
   claim succeeds == (cases.size > 0 and input.are_valid(cases))
   claim if succeeds { pooling.rises(result) and pooling.partitions(result, cases) }
+  claim if succeeds { pooling.weighs(result, input.in_prediction_order(cases)) }
 
   input.validate(cases)
   pooling.pool_sorted(input.in_prediction_order(cases))

@@ -1,7 +1,7 @@
 // Pools neighboring predictions until their frequencies rise. This is the pool-adjacent-violators
 // algorithm, and of all the curves that never fall, it finds the one with the least squared error.
 import ./cases { Case, Probability, is_in_order }
-import ./rounding { Sum, are_equal, is_above, really_rises }
+import ./rounding { Sum, adds_a_term, are_equal, is_above, joins_terms, really_rises }
 
 // All the cases whose predictions are from `lowest` to `highest`, including both.
 pub data Pool {
@@ -41,6 +41,16 @@ fn frequency_of(happened: Sum, missed: Sum) -> F64 {
 }
 
 fn joined(lower: Tally, upper: Tally) -> Tally {
+  claim every sorted: List<Case>, end: Size {
+    if spans(upper, sorted, end) and spans(lower, sorted, end - upper.count) {
+      spans(result, sorted, end)
+    }
+  } by {
+    cut = end - upper.count
+    joins_cases(lower.happened, upper.happened, sorted, cut - lower.count, cut, end, true)
+    joins_cases(lower.missed, upper.missed, sorted, cut - lower.count, cut, end, false)
+  }
+
   happened = lower.happened.plus(upper.happened)
   missed = lower.missed.plus(upper.missed)
   Tally {
@@ -70,6 +80,11 @@ fn push_rising(edit tallies: List<Tally>, tally: Tally) {
   var top = tally
   while tallies.last() is some(below) and not is_above(top.frequency, below.frequency) {
     invariant rises(pools_of(tallies)) and fits_above(tallies, top) and top.highest == tally.highest
+    invariant every sorted: List<Case>, end: Size {
+      if tiles(old tallies, sorted, end - tally.count) and spans(tally, sorted, end) {
+        tiles(tallies, sorted, end - top.count) and spans(top, sorted, end)
+      }
+    }
 
     decreases tallies.size
 
@@ -95,6 +110,12 @@ fn gathered(sorted: [Case], start: Int) -> Tally {
 
   var happened = Sum(), missed = Sum(), end = start, has_miss = false
   loop {
+    invariant start <= end < sorted.size
+    invariant happened.is_of(weights(sorted[start..end], true))
+    invariant missed.is_of(weights(sorted[start..end], false))
+
+    proof adds_a_case(happened, sorted, start, end, true)
+    proof adds_a_case(missed, sorted, start, end, false)
     case = sorted[end]
     happened.add(if case.happened { case.weight } else { 0.0 })
     missed.add(if case.happened { 0.0 } else { case.weight })
@@ -123,7 +144,7 @@ fn gathered(sorted: [Case], start: Int) -> Tally {
 pub fn pool_sorted(sorted: [Case]) -> List<Pool> {
   require sorted.size > 0
   proved require is_in_order(sorted)
-  claim rises(result) and partitions(result, sorted)
+  claim rises(result) and partitions(result, sorted) and weighs(result, sorted)
 
   var tallies = List<Tally>(), start = 0
   while start < sorted.size {
@@ -137,6 +158,7 @@ pub fn pool_sorted(sorted: [Case]) -> List<Pool> {
   }
 
   proof tiles_partition(tallies, sorted, sorted.size)
+  proof tiles_weigh(tallies, sorted, sorted.size)
   tallies.map(tally => tally.pool())
 }
 
@@ -196,11 +218,108 @@ spec fn fits_above(tallies: [Tally], top: Tally) -> Bool {
   top.lowest <= top.highest and every tally in tallies { tally.highest < top.lowest }
 }
 
-// The tally is made of the cases that come just before `end`.
+// The tally is made of the cases that come just before `end`, and of their weights.
 spec fn spans(tally: Tally, sorted: [Case], end: Int) -> Bool {
   1 <= tally.count <= end <= sorted.size
     and tally.lowest == sorted[end - tally.count].prediction
     and tally.highest == sorted[end - 1].prediction
+    and tally.adds_up(sorted[end - tally.count..end])
+}
+
+spec fn Tally.adds_up(self, own: [Case]) -> Bool {
+  @happened.is_of(weights(own, true))
+    and @missed.is_of(weights(own, false))
+    and @frequency == @happened.value() / (@happened.value() + @missed.value())
+}
+
+// The weight of each case that had this outcome, and 0 for each of the others.
+spec fn weights(cases: [Case], happened: Bool) -> [F64] {
+  cases.map(case => if case.happened == happened { case.weight } else { 0.0 })
+}
+
+// Each pool's weights are sums of just its own cases, and its frequency is the share that happened.
+pub spec fn weighs(pools: [Pool], sorted: [Case]) -> Bool {
+  every pool in pools {
+    pool.adds_up(sorted.filter(case => pool.covers(case.prediction)))
+  }
+}
+
+spec fn Pool.adds_up(self, own: [Case]) -> Bool {
+  @frequency == @happened_weight / @weight and any happened: Sum, missed: Sum {
+    happened.is_of(weights(own, true))
+      and missed.is_of(weights(own, false))
+      and identical(@happened_weight, happened.value())
+      and identical(@weight, happened.value() + missed.value())
+  }
+}
+
+proof fn joins_cases(
+  left: Sum,
+  right: Sum,
+  sorted: [Case],
+  start: Int,
+  cut: Int,
+  end: Int,
+  happened: Bool,
+) {
+  require 0 <= start < cut < end <= sorted.size
+  require left.is_of(weights(sorted[start..cut], happened)),
+    right.is_of(weights(sorted[cut..end], happened))
+  claim left.plus(right).is_of(weights(sorted[start..end], happened))
+
+  first = weights(sorted[start..cut], happened)
+  second = weights(sorted[cut..end], happened)
+  prove identical(weights(sorted[start..end], happened), first + second)
+  joins_terms(left, first, right, second)
+}
+
+proof fn adds_a_case(sum: Sum, sorted: [Case], start: Int, end: Int, happened: Bool) {
+  require 0 <= start <= end < sorted.size, sum.is_of(weights(sorted[start..end], happened))
+
+  spec term = if sorted[end].happened == happened { sorted[end].weight } else { 0.0 }
+  claim sum.plus(Sum(term)).is_of(weights(sorted[start..end + 1], happened))
+
+  prove identical(
+    weights(sorted[start..end + 1], happened),
+    weights(sorted[start..end], happened) + [term],
+  )
+  adds_a_term(sum, weights(sorted[start..end], happened), term)
+}
+
+proof fn tiles_weigh(tallies: [Tally], sorted: [Case], end: Int) {
+  require rises(pools_of(tallies)), is_in_order(sorted), tiles(tallies, sorted, end)
+  claim 0 <= end <= sorted.size and weighs(pools_of(tallies), sorted[..end])
+
+  tally = tallies.last() else return
+  top = tally.pool()
+  rest = pools_of(tallies[..tallies.size - 1])
+  start = end - top.count
+  tiles_weigh(tallies[..tallies.size - 1], sorted, start)
+  prove identical(pools_of(tallies), rest + [top])
+  prove every case in sorted[..start] { case.prediction < top.lowest }
+  prove every case in sorted[start..end] { top.covers(case.prediction) }
+  prove identical(sorted[..end], sorted[..start] + sorted[start..end])
+  owns_the_last(top, sorted[..start], sorted[start..end])
+  prove top.adds_up(sorted[start..end])
+  prove every pool in rest {
+    pool.adds_up(sorted[..end].filter(case => pool.covers(case.prediction)))
+  } by {
+    owns_none_of_the_last(pool, sorted[..start], sorted[start..end])
+  }
+}
+
+proof fn owns_the_last(pool: Pool, first: [Case], last: [Case]) {
+  require every case in first { not pool.covers(case.prediction) }
+  require every case in last { pool.covers(case.prediction) }
+  claim identical((first + last).filter(case => pool.covers(case.prediction)), last)
+}
+
+proof fn owns_none_of_the_last(pool: Pool, first: [Case], last: [Case]) {
+  require every case in last { not pool.covers(case.prediction) }
+  claim identical(
+    (first + last).filter(case => pool.covers(case.prediction)),
+    first.filter(case => pool.covers(case.prediction)),
+  )
 }
 
 // The tallies, one after another, are made of all the cases before `end`.

@@ -32,6 +32,8 @@ pub fn report(cases: [Case], options: Options) -> Report fails InvalidOptions {
     pools.rises(result.curve) and pools.partitions(result.curve, cases)
   }
 
+  claim if succeeds { pools.weighs(result.curve, input.in_prediction_order(cases)) }
+
   claim if succeeds {
     every band in result.bands { band.is_clear_cut() }
   }

@@ -38,3 +38,34 @@ pub fn sum_of<T>(items: [T], term: fn(T) -> F64) -> F64 {
 // The limit that README.md promises, for claims. It's written out, so that a change to `tolerance`
 // can't weaken them.
 pub spec fn really_rises(from: F64, to: F64) -> Bool { from < to and to - from > 1e-14 * to.abs() }
+
+// The sum was made from just these terms, each added once, in some grouping.
+pub spec fn Sum.is_of(self, terms: [F64]) -> Bool {
+  decreases terms.size
+
+  last = terms.last() else return identical(self, Sum())
+  is_one_more = any before: Sum {
+    before.is_of(terms[..terms.size - 1]) and identical(self, before.plus(Sum(last)))
+  }
+
+  is_one_more or any cut in 1..terms.size {
+    any left: Sum, right: Sum {
+      left.is_of(terms[..cut]) and right.is_of(terms[cut..]) and identical(self, left.plus(right))
+    }
+  }
+}
+
+pub proof fn adds_a_term(sum: Sum, terms: [F64], term: F64) {
+  require sum.is_of(terms)
+  claim sum.plus(Sum(term)).is_of(terms + [term])
+
+  prove identical((terms + [term])[..terms.size], terms)
+}
+
+pub proof fn joins_terms(left: Sum, first: [F64], right: Sum, second: [F64]) {
+  require left.is_of(first), right.is_of(second), first.size > 0, second.size > 0
+  claim left.plus(right).is_of(first + second)
+
+  prove identical((first + second)[..first.size], first)
+  prove identical((first + second)[first.size..], second)
+}
