@@ -1,0 +1,95 @@
+// The lemmas behind the claims in pools.stet.
+part of pools
+
+proof fn steps_add_up(lowest: Probability, lower: Probability, higher: Probability) {
+  require lowest <= lower, is_above(higher, lower)
+  claim really_rises(lowest, higher)
+}
+
+proof fn joins_cases(
+  left: Sum,
+  right: Sum,
+  sorted: [Case],
+  start: Int,
+  cut: Int,
+  end: Int,
+  happened: Bool,
+) {
+  require 0 <= start < cut < end <= sorted.size
+  require left.is_of(weights(sorted[start..cut], happened)),
+    right.is_of(weights(sorted[cut..end], happened))
+  claim left.plus(right).is_of(weights(sorted[start..end], happened))
+
+  first = weights(sorted[start..cut], happened)
+  second = weights(sorted[cut..end], happened)
+  prove identical(weights(sorted[start..end], happened), first + second)
+  joins_terms(left, first, right, second)
+}
+
+proof fn adds_a_case(sum: Sum, sorted: [Case], start: Int, end: Int, happened: Bool) {
+  require 0 <= start <= end < sorted.size, sum.is_of(weights(sorted[start..end], happened))
+
+  spec term = if sorted[end].happened == happened { sorted[end].weight } else { 0.0 }
+  claim sum.plus(Sum(term)).is_of(weights(sorted[start..end + 1], happened))
+
+  prove identical(
+    weights(sorted[start..end + 1], happened),
+    weights(sorted[start..end], happened) + [term],
+  )
+  adds_a_term(sum, weights(sorted[start..end], happened), term)
+}
+
+proof fn tiles_weigh(tallies: [Tally], sorted: [Case], end: Int) {
+  require rises(pools_of(tallies)), is_in_order(sorted), tiles(tallies, sorted, end)
+  claim 0 <= end <= sorted.size and weighs(pools_of(tallies), sorted[..end])
+
+  tally = tallies.last() else return
+  top = tally.pool()
+  rest = pools_of(tallies[..tallies.size - 1])
+  start = end - top.count
+  tiles_weigh(tallies[..tallies.size - 1], sorted, start)
+  prove identical(pools_of(tallies), rest + [top])
+  prove every case in sorted[..start] { case.prediction < top.lowest }
+  prove every case in sorted[start..end] { top.covers(case.prediction) }
+  prove identical(sorted[..end], sorted[..start] + sorted[start..end])
+  owns_the_last(top, sorted[..start], sorted[start..end])
+  prove top.adds_up(sorted[start..end])
+  prove every pool in rest {
+    pool.adds_up(sorted[..end].filter(case => pool.covers(case.prediction)))
+  } by {
+    owns_none_of_the_last(pool, sorted[..start], sorted[start..end])
+  }
+}
+
+proof fn owns_the_last(pool: Pool, first: [Case], last: [Case]) {
+  require every case in first { not pool.covers(case.prediction) }
+  require every case in last { pool.covers(case.prediction) }
+  claim identical((first + last).filter(case => pool.covers(case.prediction)), last)
+}
+
+proof fn owns_none_of_the_last(pool: Pool, first: [Case], last: [Case]) {
+  require every case in last { not pool.covers(case.prediction) }
+  claim identical(
+    (first + last).filter(case => pool.covers(case.prediction)),
+    first.filter(case => pool.covers(case.prediction)),
+  )
+}
+
+proof fn tiles_partition(tallies: [Tally], sorted: [Case], end: Int) {
+  require rises(pools_of(tallies)), is_in_order(sorted), tiles(tallies, sorted, end)
+  claim 0 <= end <= sorted.size and partitions(pools_of(tallies), sorted[..end])
+
+  top = pools_of(tallies).last() else return
+  rest = pools_of(tallies[..tallies.size - 1])
+  start = end - top.count
+  tiles_partition(tallies[..tallies.size - 1], sorted, start)
+  prove identical(pools_of(tallies), rest + [top])
+  prove every case in sorted[..start] { case.prediction < top.lowest }
+  prove every case in sorted[start..end] { top.covers(case.prediction) }
+  prove sorted[..start].count(case => top.covers(case.prediction)) == 0
+  prove every pool in rest {
+    sorted[start..end].count(case => pool.covers(case.prediction)) == 0
+  }
+
+  prove every case in sorted[start..end] { rest.count(pool => pool.covers(case.prediction)) == 0 }
+}
