@@ -1,6 +1,34 @@
-// Laws about two calls. This file is only here for its proofs, and users can't import it.
-import ./calibration { Case, Options, fit_correction }
+// Laws about two calls, or about some inputs. This file is only here for its proofs, and users
+// can't import it.
+import ./calibration { Case, Options, fit_correction, reliability_curve }
+import ./src/cases { in_prediction_order }
 import ./src/fitting { side }
+import ./src/pools { are_whole, whole_pools_are_exact }
+import ./src/rounding { max_whole, whole }
+
+// With whole weights, such as the default, a pool's weights are exactly those of its own cases.
+pub proof fn whole_weights_give_exact_pools(cases: [Case]) {
+  require are_whole(cases)
+
+  claim if reliability_curve(cases) returns curve {
+    every pool in curve {
+      pool.is_exact_for(cases.filter(case => pool.covers(case.prediction)))
+    }
+  }
+
+  if reliability_curve(cases) returns curve {
+    whole_pools_are_exact(curve, in_prediction_order(cases), cases)
+  }
+}
+
+// So that law covers every list of cases that are given no weights.
+pub proof fn default_weights_are_whole(cases: [Case]) {
+  require cases.size <= max_whole, every case in cases { identical(case.weight, 1.0) }
+  claim are_whole(cases)
+
+  prove every case in cases { whole(case.weight) == 1 }
+  prove cases.sum(case => whole(case.weight)) == cases.size
+}
 
 // Cases that are used to judge a correction never help to fit it.
 pub proof fn held_out_cases_never_help_to_fit(a: [Case], b: [Case], options: Options) {

@@ -1,7 +1,10 @@
 // Pools neighboring predictions until their frequencies rise. This is the pool-adjacent-violators
 // algorithm, and of all the curves that never fall, it finds the one with the least squared error.
 import ./cases { Case, Probability, is_in_order }
-import ./rounding { Sum, adds_a_term, are_equal, is_above, joins_terms, really_rises }
+import ./rounding {
+  Sum, adds_a_term, are_equal, is_above, joins_terms, max_whole, really_rises, whole,
+  whole_terms_add_exactly,
+}
 
 part pools_lemmas
 
@@ -262,4 +265,25 @@ pub spec fn partitions(pools: [Pool], cases: [Case]) -> Bool {
     and every pool in pools {
       pool.count > 0 and pool.count == cases.count(case => pool.covers(case.prediction))
     }
+}
+
+// The weights are whole numbers, and floats can hold their total.
+pub spec fn are_whole(cases: [Case]) -> Bool {
+  (every case in cases { identical(case.weight, F64(whole(case.weight))) })
+    and cases.sum(case => whole(case.weight)) <= max_whole
+}
+
+// The exact weight of the cases that had this outcome.
+pub spec fn whole_weight(cases: [Case], happened: Bool) -> Int {
+  cases.sum(case => if case.happened == happened { whole(case.weight) } else { 0 })
+}
+
+// This says what `adds_up` does, but without relying on Sum.
+pub spec fn Pool.is_exact_for(self, own: [Case]) -> Bool {
+  hits = whole_weight(own, true)
+  total = hits + whole_weight(own, false)
+  0 <= hits <= total <= max_whole
+    and @happened_weight == F64(hits)
+    and @weight == F64(total)
+    and @frequency == F64(hits) / F64(total)
 }

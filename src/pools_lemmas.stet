@@ -93,3 +93,45 @@ proof fn tiles_partition(tallies: [Tally], sorted: [Case], end: Int) {
 
   prove every case in sorted[start..end] { rest.count(pool => pool.covers(case.prediction)) == 0 }
 }
+
+pub proof fn whole_pools_are_exact(pools: [Pool], sorted: [Case], cases: [Case]) {
+  require weighs(pools, sorted), is_permutation(sorted, cases), are_whole(cases)
+  claim every pool in pools {
+    pool.is_exact_for(cases.filter(case => pool.covers(case.prediction)))
+  } by {
+    own = sorted.filter(case => pool.covers(case.prediction))
+    given = cases.filter(case => pool.covers(case.prediction))
+    permutation_filter(sorted, cases, case => pool.covers(case.prediction))
+    prove are_whole(given)
+    prove are_whole(own)
+    whole_pool_is_exact(pool, own)
+    prove whole_weight(own, true) == whole_weight(given, true)
+    prove whole_weight(own, false) == whole_weight(given, false)
+  }
+}
+
+proof fn whole_pool_is_exact(pool: Pool, own: [Case]) {
+  require pool.adds_up(own), are_whole(own)
+  claim pool.is_exact_for(own)
+
+  hits = whole_weight(own, true)
+  misses = whole_weight(own, false)
+  prove 0 <= hits and 0 <= misses and hits + misses == own.sum(case => whole(case.weight))
+  whole_weights_add_exactly(own, true)
+  whole_weights_add_exactly(own, false)
+  prove identical(F64(hits) + F64(misses), F64(hits + misses))
+  prove identical(pool.happened_weight, F64(hits)) and identical(pool.weight, F64(hits + misses))
+}
+
+proof fn whole_weights_add_exactly(own: [Case], happened: Bool) {
+  require are_whole(own)
+  claim 0 <= whole_weight(own, happened) <= max_whole
+  claim every sum: Sum {
+    if sum.is_of(weights(own, happened)) {
+      identical(sum.value(), F64(whole_weight(own, happened)))
+    }
+  } by {
+    prove weights(own, happened).sum(term => whole(term)) == whole_weight(own, happened)
+    whole_terms_add_exactly(sum, weights(own, happened))
+  }
+}

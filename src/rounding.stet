@@ -1,5 +1,6 @@
 // Keeps rounding from deciding anything. Weights such as 0.1 aren't exact, so numbers that should
 // be equal can differ in their last digits, and differently at each scale of the weights.
+part rounding_lemmas
 
 // A share of the larger number, so that numbers near 0 stay apart. Two equal ratios of Sums can
 // differ by about a fifth of this.
@@ -55,17 +56,8 @@ pub spec fn Sum.is_of(self, terms: [F64]) -> Bool {
   }
 }
 
-pub proof fn adds_a_term(sum: Sum, terms: [F64], term: F64) {
-  require sum.is_of(terms)
-  claim sum.plus(Sum(term)).is_of(terms + [term])
+// Floats hold every whole number up to this, with room to spare.
+pub const max_whole = 1_000_000_000_000_000
 
-  prove identical((terms + [term])[..terms.size], terms)
-}
-
-pub proof fn joins_terms(left: Sum, first: [F64], right: Sum, second: [F64]) {
-  require left.is_of(first), right.is_of(second), first.size > 0, second.size > 0
-  claim left.plus(right).is_of(first + second)
-
-  prove identical((first + second)[..first.size], first)
-  prove identical((first + second)[first.size..], second)
-}
+// The whole part of a weight, as a number that claims can add up without rounding.
+pub spec fn whole(number: F64) -> Int { number.to_int_clamped(0, max_whole) }

@@ -1,5 +1,7 @@
 import calibration { Case, reliability_curve }
-import ./samples { Samples, cases_of, hit, miss, repeated }
+import math { exact_sum }
+import random
+import ./samples { Samples, WildSamples, cases_of, hit, miss, repeated, wild_cases_of }
 
 fn outline(cases: [Case]) -> List<(F64, F64, Int, F64)> {
   reliability_curve(cases)
@@ -75,4 +77,41 @@ test "each case is in one pool, whose frequency is the best rising fit" (samples
     expect pool.count == members.size and pool.weight == members.sum(case => case.weight)
     expect at == 0 or curve[at - 1].frequency < pool.frequency
   }
+}
+
+fn is_right_to_last_digit(found: F64, exact: F64) -> Bool {
+  (found - exact).abs() <= 2.0 * F64.epsilon() * exact
+}
+
+fn expect_exact_weights(cases: [Case]) {
+  for pool in reliability_curve(cases) {
+    members = cases.filter(case => pool.lowest <= case.prediction <= pool.highest)
+    hits = members.filter(case => case.happened)
+    expect is_right_to_last_digit(pool.weight, exact_sum(members.map(case => case.weight)))
+    expect is_right_to_last_digit(pool.happened_weight, exact_sum(hits.map(case => case.weight)))
+  }
+}
+
+test "a pool's weights are right to the last digit, even for extreme numbers" (
+  samples: WildSamples,
+) {
+  expect_exact_weights(wild_cases_of(samples))
+}
+
+test "that holds for many weights that round, whether they're added or joined" (seed: Int) {
+  var rng = random.new(seed)
+  levels = [1, 10, 100_000][rng.below(3)]
+  cases = List.filled_by(2000, _ => Case {
+    prediction: F64(rng.below(levels)) / F64(levels),
+    happened: rng.chance(0.3),
+    weight: 10.0.pow(3.0 * rng.float()),
+  })
+
+  expect_exact_weights(cases)
+}
+
+test "a light case isn't lost when a much heavier one comes after it" {
+  // A plain sum rounds both of the light ones away.
+  pool = reliability_curve([hit(0.5), hit(0.5, 1e16), hit(0.5)])[0]
+  expect pool.weight == 1e16 + 2.0
 }
