@@ -46,6 +46,8 @@ pub fn check(cases: [Case], options: Options = Options {}) -> Report
     pooling.weighs(result.curve, input.in_prediction_order(cases))
   }
 
+  claim if succeeds { bands.follow(result.bands, result.curve, cases) }
+
   claim if succeeds {
     every band in result.bands { band.is_clear_cut() }
   }

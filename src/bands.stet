@@ -1,5 +1,5 @@
 // Shows where chance alone could put the reliability curve, if every prediction were right.
-import ./cases { Case }
+import ./cases { Case, are_valid }
 import ./chance { Simulation }
 import ./pools { Pool, rises }
 import ./rounding { is_above, really_rises }
@@ -14,6 +14,14 @@ pub data Band { prediction: F64, frequency: F64, low: F64, high: F64 }
 
 // Returns the predictions that get a band, in rising order. They don't depend on the outcomes.
 pub fn choose_points(sorted: [Case]) -> List<F64> {
+  claim every point in result {
+    any case in sorted { identical(case.prediction, point) }
+  }
+
+  claim if sorted.size > 0 and are_valid(sorted) {
+    result.last() == sorted[sorted.size - 1].prediction
+  }
+
   var points = List<F64>(), last_step = (-1.0, -1.0)
   for at, case in sorted {
     if points.last() == case.prediction { continue }
@@ -29,6 +37,13 @@ pub fn choose_points(sorted: [Case]) -> List<F64> {
 
 // Returns the curve's height at each point. Each has to be the prediction of one of its cases.
 pub fn heights(curve: [Pool], points: [F64]) -> List<F64> {
+  proved require rises(curve)
+  claim result.size == points.size
+  claim every at, point in points { is_height(curve, point, result[at]) }
+  claim every height in result {
+    any pool in curve { identical(height, F64(pool.frequency)) }
+  }
+
   points.map(point => F64(curve[curve.partition_point(pool => pool.highest < point)].frequency))
 }
 
@@ -40,6 +55,9 @@ pub fn bands(
   simulation: Simulation,
 ) -> List<Band> {
   proved require rises(curve)
+  claim result.size == points.size
+  claim every at, band in result { identical(band.prediction, points[at]) }
+  claim every band in result { is_height(curve, band.prediction, band.frequency) }
   claim every band in result { band.is_clear_cut() }
 
   real = heights(curve, points)
@@ -58,11 +76,21 @@ pub fn bands(
 // compare the two plainly. That goes for any pool's frequency, or a band that was moved could pass
 // a neighbor that wasn't.
 fn lowered(low: F64, curve: [Pool]) -> F64 {
+  proved require rises(curve)
+  claim every pool in curve {
+    not (pool.frequency < result) or really_rises(pool.frequency, result)
+  }
+
   pool = curve.first_where(pool => not is_above(low, pool.frequency)) else return low
   min(low, pool.frequency)
 }
 
 fn raised(high: F64, curve: [Pool]) -> F64 {
+  proved require rises(curve)
+  claim every pool in curve {
+    not (pool.frequency > result) or really_rises(result, pool.frequency)
+  }
+
   pool = curve.last_where(pool => not is_above(pool.frequency, high)) else return high
   max(high, pool.frequency)
 }
@@ -71,4 +99,18 @@ fn raised(high: F64, curve: [Pool]) -> F64 {
 pub spec fn Band.is_clear_cut(self) -> Bool {
   (not (@frequency > @high) or really_rises(@high, @frequency))
     and (not (@frequency < @low) or really_rises(@frequency, @low))
+}
+
+spec fn is_height(curve: [Pool], prediction: F64, height: F64) -> Bool {
+  every pool in curve {
+    if pool.covers(prediction) { height == pool.frequency }
+  }
+}
+
+// There's a band, and each is at a case's prediction and has the frequency of that case's pool.
+pub spec fn follow(all: [Band], curve: [Pool], cases: [Case]) -> Bool {
+  all.size > 0 and every band in all {
+    is_height(curve, band.prediction, band.frequency)
+      and any case in cases { identical(case.prediction, band.prediction) }
+  }
 }

@@ -34,6 +34,8 @@ pub fn report(cases: [Case], options: Options) -> Report fails InvalidOptions {
 
   claim if succeeds { pools.weighs(result.curve, input.in_prediction_order(cases)) }
 
+  claim if succeeds { bands.follow(result.bands, result.curve, cases) }
+
   claim if succeeds {
     every band in result.bands { band.is_clear_cut() }
   }
