@@ -60,6 +60,7 @@ pub fn check(cases: [Case], options: Options = Options {}) -> Report
 
 // Returns how often the events happened, by prediction, as pools whose frequencies rise.
 pub fn reliability_curve(cases: [Case]) -> List<Pool> fails InvalidCases {
+  claim never panics except [pooling.frequency_of]
   claim succeeds == (cases.size > 0 and input.are_valid(cases))
   claim if succeeds { pooling.rises(result) and pooling.partitions(result, cases) }
   claim if succeeds { pooling.weighs(result, input.in_prediction_order(cases)) }
@@ -70,6 +71,7 @@ pub fn reliability_curve(cases: [Case]) -> List<Pool> fails InvalidCases {
 
 // Divides the squared error into miscalibration, discrimination and uncertainty.
 pub fn decompose(cases: [Case]) -> Scores fails InvalidCases {
+  claim never panics except [pooling.frequency_of]
   claim succeeds == (cases.size > 0 and input.are_valid(cases))
 
   input.validate(cases)
@@ -80,6 +82,7 @@ pub fn decompose(cases: [Case]) -> Scores fails InvalidCases {
 // Holds some cases out, fits a correction to the rest, and judges it on those that were held out.
 pub fn fit_correction(cases: [Case], options: Options = Options {}) -> TestedCorrection
     fails InvalidCases | InvalidOptions {
+  claim never panics except [pooling.frequency_of]
   claim succeeds == (cases.size > 0 and input.are_valid(cases) and options.suit(cases.size))
   claim if succeeds {
     fitting.splits(result.is_held_out, cases.size, options.hold_out)

@@ -1,6 +1,6 @@
 // Pools neighboring predictions until their frequencies rise. This is the pool-adjacent-violators
 // algorithm, and of all the curves that never fall, it finds the one with the least squared error.
-import ./cases { Case, Probability, is_in_order }
+import ./cases { Case, Probability, are_valid, is_in_order }
 import ./rounding {
   Sum, adds_a_term, are_equal, is_above, joins_terms, max_whole, really_rises, whole,
   whole_terms_add_exactly,
@@ -41,7 +41,8 @@ fn Tally.pool(self) -> Pool {
   }
 }
 
-fn frequency_of(happened: Sum, missed: Sum) -> F64 {
+// That the share is from 0 to 1 is checked at run time, since it rests on the accuracy of Sums.
+pub fn frequency_of(happened: Sum, missed: Sum) -> Probability {
   happened.value() / (happened.value() + missed.value())
 }
 
@@ -71,7 +72,11 @@ fn joined(lower: Tally, upper: Tally) -> Tally {
 // Adds a tally at the top of a rising curve, and joins it with those below until the curve rises.
 fn push_rising(edit tallies: List<Tally>, tally: Tally) {
   proved require rises(pools_of(tallies)) and fits_above(tallies, tally)
+  proved require tally.count >= 0 and every other in tallies { other.count >= 0 }
+  proved require case_count(tallies) + tally.count <= Int.max_value()
   claim rises(pools_of(tallies))
+  claim case_count(tallies) == case_count(old tallies) + tally.count
+  claim every other in tallies { other.count >= 0 }
   claim tallies.size > 0 and tallies[tallies.size - 1].highest == tally.highest
   claim every other in tallies { other.highest <= tally.highest }
 
@@ -85,6 +90,8 @@ fn push_rising(edit tallies: List<Tally>, tally: Tally) {
   var top = tally
   while tallies.last() is some(below) and not is_above(top.frequency, below.frequency) {
     invariant rises(pools_of(tallies)) and fits_above(tallies, top) and top.highest == tally.highest
+    invariant case_count(tallies) + top.count == case_count(old tallies) + tally.count
+    invariant top.count >= 0 and every other in tallies { other.count >= 0 }
     invariant every sorted: List<Case>, end: Size {
       if tiles(old tallies, sorted, end - tally.count) and spans(tally, sorted, end) {
         tiles(tallies, sorted, end - top.count) and spans(top, sorted, end)
@@ -109,6 +116,7 @@ fn push_rising(edit tallies: List<Tally>, tally: Tally) {
 // one that all of them together wouldn't.
 fn gathered(sorted: [Case], start: Int) -> Tally {
   require 0 <= start < sorted.size
+  proved require are_valid(sorted)
   claim spans(result, sorted, start + result.count)
   claim start + result.count == sorted.size
     or sorted[start + result.count].prediction != result.highest
@@ -148,12 +156,14 @@ fn gathered(sorted: [Case], start: Int) -> Tally {
 // Returns the reliability curve of valid cases that are in the order of their predictions.
 pub fn pool_sorted(sorted: [Case]) -> List<Pool> {
   require sorted.size > 0
-  proved require is_in_order(sorted)
+  proved require are_valid(sorted) and is_in_order(sorted)
+  claim counts(result, sorted.size)
   claim rises(result) and partitions(result, sorted) and weighs(result, sorted)
 
   var tallies = List<Tally>(), start = 0
   while start < sorted.size {
     invariant tiles(tallies, sorted, start) and rises(pools_of(tallies))
+    invariant case_count(tallies) == start and every tally in tallies { tally.count >= 0 }
 
     decreases sorted.size - start
 
@@ -171,13 +181,15 @@ pub fn pool_sorted(sorted: [Case]) -> List<Pool> {
 // Taken as a forecast, that would be overconfident itself, so each of those pools gets one
 // imaginary case, of its average weight, that went the other way.
 pub fn without_certainty(curve: [Pool]) -> List<Pool> {
-  proved require rises(curve)
+  proved require rises(curve) and any total: Size { counts(curve, total) }
   claim rises(result) and (result.size > 0) == (curve.size > 0)
 
   var tallies = List<Tally>()
   for at, pool in curve {
     invariant rises(pools_of(tallies)) and (tallies.size > 0) == (at > 0)
     invariant at == 0 or every tally in tallies { tally.highest <= curve[at - 1].highest }
+    invariant case_count(tallies) == curve[..at].sum(done => done.count)
+    invariant every tally in tallies { tally.count >= 0 }
 
     push_rising(edit tallies, doubted(pool))
   }
@@ -201,6 +213,13 @@ fn doubted(pool: Pool) -> Tally {
 }
 
 spec fn pools_of(tallies: [Tally]) -> [Pool] { tallies.map(tally => tally.pool()) }
+
+spec fn case_count(tallies: [Tally]) -> Int { tallies.sum(tally => tally.count) }
+
+// The pools' counts add up to the total.
+pub spec fn counts(pools: [Pool], total: Int) -> Bool {
+  (every pool in pools { pool.count >= 0 }) and pools.sum(pool => pool.count) == total
+}
 
 pub spec fn Pool.covers(self, prediction: F64) -> Bool { @lowest <= prediction <= @highest }
 

@@ -69,7 +69,7 @@ pub fn report(cases: [Case], options: Options) -> Report fails InvalidOptions {
 }
 
 fn play_round(sorted: [Case], points: [F64], edit rng: random.Rng) -> Round {
-  proved require input.is_in_order(sorted)
+  proved require input.are_valid(sorted) and input.is_in_order(sorted)
 
   redrawn = sorted.map(case => Case { ..case, happened: rng.chance(case.prediction) })
   curve = pools.pool_sorted(redrawn)

@@ -1,7 +1,7 @@
 // Divides the squared error of predictions into three parts, by comparing them with their
 // reliability curve and with the base rate.
 import ./cases { Case }
-import ./pools { Pool }
+import ./pools { Pool, counts }
 import ./rounding { are_equal }
 
 // Apart from rounding, `squared_error` is `miscalibration - discrimination + uncertainty`.
@@ -25,12 +25,16 @@ pub fn squared_error(prediction: F64, happened: Bool) -> F64 {
 
 // `curve` is the reliability curve of `sorted`.
 pub fn score(sorted: [Case], curve: [Pool]) -> Scores {
+  proved require counts(curve, sorted.size)
+
   total = curve.sum(pool => pool.weight)
   base_rate = curve.sum(pool => pool.happened_weight) / total
 
   // Weights become shares before they're multiplied, so that tiny ones don't underflow.
   var error = 0.0, avoidable = 0.0, discrimination = 0.0, start = 0
-  for pool in curve {
+  for at, pool in curve {
+    invariant start == curve[..at].sum(done => done.count)
+
     is_right = are_equal(pool.lowest, pool.frequency) and are_equal(pool.highest, pool.frequency)
     for case in sorted[start..start + pool.count] {
       share = case.weight / total

@@ -1,5 +1,5 @@
 // Judges whether a correction lowers the squared error by more than luck would.
-import ./cases { Case }
+import ./cases { Case, are_valid }
 import ./chance { Simulation, exceeds }
 import ./correction { Correction }
 import ./rounding { Sum, are_equal, is_above, really_rises, sum_of }
@@ -18,8 +18,8 @@ fn Stake.gain(self, happened: Bool) -> F64 {
   if happened { @gain_if_happened } else { @gain_otherwise }
 }
 
-// The cases have to be valid.
 pub fn judge(correction: Correction, cases: [Case], simulation: Simulation) -> Trial {
+  proved require are_valid(cases)
   claim result.count == cases.size
   claim if result.verdict == :helps { really_rises(result.error_after, result.error_before) }
   claim if result.verdict == :hurts { really_rises(result.error_before, result.error_after) }
