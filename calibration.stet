@@ -52,6 +52,14 @@ pub fn check(cases: [Case], options: Options = Options {}) -> Report
     every band in result.bands { band.is_clear_cut() }
   }
 
+  claim if succeeds {
+    every range in result.overconfident { range.overstates() }
+  }
+
+  claim if succeeds {
+    every range in result.underconfident { not range.overstates() }
+  }
+
   claim if succeeds { identical(result.fitted, fit_correction(cases, options)) }
 
   input.validate(cases)

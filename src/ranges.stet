@@ -6,7 +6,7 @@
 import ./cases { Case }
 import ./chance
 import ./pools { Pool }
-import ./rounding { Sum, is_above, sum_of }
+import ./rounding { Sum, is_above, really_rises, sum_of }
 
 // The cases whose predictions are from `lowest` to `highest`, including both.
 pub data Range {
@@ -35,6 +35,8 @@ fn Range.lean(self) -> Lean {
 
 // Whether its predictions are closer to certainty than the outcomes justify.
 internal fn Range.is_overconfident(self) -> Bool {
+  claim result == @overstates()
+
   (side_of(@lowest), @lean()) is (:unlikely, :too_low) | (:likely, :too_high)
 }
 
@@ -142,4 +144,11 @@ fn divergence(observed: F64, stated: F64) -> F64 {
 
 fn surprise(observed: F64, stated: F64) -> F64 {
   if observed == 0.0 { 0.0 } else { observed * (observed.ln() - stated.ln()) }
+}
+
+// Its lowest prediction is above one half and less happened than was stated, or that's below one
+// half and more happened. The gap is more than rounding explains.
+pub spec fn Range.overstates(self) -> Bool {
+  (@lowest > 0.5 and really_rises(@observed, @stated))
+    or (@lowest < 0.5 and really_rises(@stated, @observed))
 }

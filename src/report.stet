@@ -41,6 +41,14 @@ pub fn report(cases: [Case], options: Options) -> Report fails InvalidOptions {
   }
 
   claim if succeeds {
+    every range in result.overconfident { range.overstates() }
+  }
+
+  claim if succeeds {
+    every range in result.underconfident { not range.overstates() }
+  }
+
+  claim if succeeds {
     identical(result.fitted, fitting.fit_and_judge(cases, options))
   }
 
