@@ -30,6 +30,16 @@ test "chance can't explain a certain prediction that was wrong" {
   expect report.miscalibration_p_value == 0.001
 }
 
+test "a simulated score ties with the real one within 1e-7 of its size, however small that is" {
+  // Honest predictions miss the heavier case 10% of the time, and just the lighter one 9%. The two
+  // scores differ by 2.5 times the extra weight, as a share of their size.
+  certain = hit(1.0, each(1.0, 1e9))
+  for (extra, expected) in [(1e-7, 0.1), (2e-8, 0.19)] {
+    report = check([miss(0.9, 1.0 + extra), hit(0.9), certain], Options { rounds: 3999 })
+    expect report.miscalibration_p_value.is_near(expected, 0.02)
+  }
+}
+
 test "predictions in whole percents each get a band" {
   cases = List.filled_by(101, percent => hit(F64(percent) / 100.0))
   crowded = cases + repeated(0.5, 500, 1000)

@@ -42,6 +42,12 @@ test "a small fault near zero isn't drowned by many honest cases" {
   expect spans(report.overconfident) == [(0.001, 0.001)]
 }
 
+test "a slight fault in many cases isn't drowned by the luck of a few" {
+  // Three points is over six standard deviations here.
+  report = check(repeated(0.3, 3300, 10_000) + repeated(0.8, 8, 10), quick)
+  expect spans(report.overconfident) == [(0.3, 0.3)]
+}
+
 test "one impossible event is enough" {
   expect spans(check([hit(0.0), miss(0.0), hit(0.8)], quick).overconfident) == [(0.0, 0.0)]
 }

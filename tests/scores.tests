@@ -26,6 +26,11 @@ test "overconfidence is told apart from a lack of insight" {
   expect clueless.miscalibration == 0.0 and clueless.discrimination == 0.0
 }
 
+test "predictions that are only slightly off still have miscalibration" {
+  gap = each(1e-3, 1e-5, 1e-7)
+  expect (decompose(repeated(0.5 + gap, 1, 2)).miscalibration / gap.powi(2)).is_near(1.0, 0.01)
+}
+
 test "predictions that are exactly backward have no discrimination" {
   scores = decompose([hit(0.0), miss(1.0)])
   expect (scores.squared_error, scores.miscalibration, scores.discrimination) == (1.0, 0.75, 0.0)
