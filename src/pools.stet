@@ -2,8 +2,7 @@
 // algorithm, and of all the curves that never fall, it finds the one with the least squared error.
 import ./cases { Case, Probability, are_valid, is_in_order }
 import ./rounding {
-  Sum, adds_a_term, are_equal, is_above, joins_terms, max_whole, really_rises, whole,
-  whole_terms_add_exactly,
+  Sum, are_equal, is_above, joins_terms, max_whole, really_rises, whole, whole_terms_add_exactly,
 }
 
 part pools_lemmas
@@ -91,7 +90,6 @@ fn push_rising(edit tallies: List<Tally>, tally: Tally) {
   while tallies.last() is some(below) and not is_above(top.frequency, below.frequency) {
     invariant rises(pools_of(tallies)) and fits_above(tallies, top) and top.highest == tally.highest
     invariant case_count(tallies) + top.count == case_count(old tallies) + tally.count
-    invariant top.count >= 0 and every other in tallies { other.count >= 0 }
     invariant every sorted: List<Case>, end: Size {
       if tiles(old tallies, sorted, end - tally.count) and spans(tally, sorted, end) {
         tiles(tallies, sorted, end - top.count) and spans(top, sorted, end)
@@ -123,6 +121,7 @@ fn gathered(sorted: [Case], start: Int) -> Tally {
 
   var happened = Sum(), missed = Sum(), end = start, has_miss = false
   loop {
+    // Each sum holds just the cases that have been gathered so far.
     invariant start <= end < sorted.size
     invariant happened.is_of(weights(sorted[start..end], true))
     invariant missed.is_of(weights(sorted[start..end], false))
@@ -189,7 +188,6 @@ pub fn without_certainty(curve: [Pool]) -> List<Pool> {
     invariant rises(pools_of(tallies)) and (tallies.size > 0) == (at > 0)
     invariant at == 0 or every tally in tallies { tally.highest <= curve[at - 1].highest }
     invariant case_count(tallies) == curve[..at].sum(done => done.count)
-    invariant every tally in tallies { tally.count >= 0 }
 
     push_rising(edit tallies, doubted(pool))
   }

@@ -22,7 +22,6 @@ proof fn joins_cases(
 
   first = weights(sorted[start..cut], happened)
   second = weights(sorted[cut..end], happened)
-  prove identical(weights(sorted[start..end], happened), first + second)
   joins_terms(left, first, right, second)
 }
 
@@ -31,12 +30,6 @@ proof fn adds_a_case(sum: Sum, sorted: [Case], start: Int, end: Int, happened: B
 
   spec term = if sorted[end].happened == happened { sorted[end].weight } else { 0.0 }
   claim sum.plus(Sum(term)).is_of(weights(sorted[start..end + 1], happened))
-
-  prove identical(
-    weights(sorted[start..end + 1], happened),
-    weights(sorted[start..end], happened) + [term],
-  )
-  adds_a_term(sum, weights(sorted[start..end], happened), term)
 }
 
 proof fn tiles_weigh(tallies: [Tally], sorted: [Case], end: Int) {
@@ -50,10 +43,8 @@ proof fn tiles_weigh(tallies: [Tally], sorted: [Case], end: Int) {
   tiles_weigh(tallies[..tallies.size - 1], sorted, start)
   prove identical(pools_of(tallies), rest + [top])
   prove every case in sorted[..start] { case.prediction < top.lowest }
-  prove every case in sorted[start..end] { top.covers(case.prediction) }
   prove identical(sorted[..end], sorted[..start] + sorted[start..end])
   owns_the_last(top, sorted[..start], sorted[start..end])
-  prove top.adds_up(sorted[start..end])
   prove every pool in rest {
     pool.adds_up(sorted[..end].filter(case => pool.covers(case.prediction)))
   } by {
@@ -103,8 +94,9 @@ pub proof fn whole_pools_are_exact(pools: [Pool], sorted: [Case], cases: [Case])
     given = cases.filter(case => pool.covers(case.prediction))
     permutation_filter(sorted, cases, case => pool.covers(case.prediction))
     prove are_whole(given)
-    prove are_whole(own)
     whole_pool_is_exact(pool, own)
+
+    // Exact sums don't depend on the order of the cases.
     prove whole_weight(own, true) == whole_weight(given, true)
     prove whole_weight(own, false) == whole_weight(given, false)
   }
@@ -120,7 +112,6 @@ proof fn whole_pool_is_exact(pool: Pool, own: [Case]) {
   whole_weights_add_exactly(own, true)
   whole_weights_add_exactly(own, false)
   prove identical(F64(hits) + F64(misses), F64(hits + misses))
-  prove identical(pool.happened_weight, F64(hits)) and identical(pool.weight, F64(hits + misses))
 }
 
 proof fn whole_weights_add_exactly(own: [Case], happened: Bool) {

@@ -1,18 +1,10 @@
 // The lemmas about what a Sum holds.
 part of rounding
 
-pub proof fn adds_a_term(sum: Sum, terms: [F64], term: F64) {
-  require sum.is_of(terms)
-  claim sum.plus(Sum(term)).is_of(terms + [term])
-
-  prove identical((terms + [term])[..terms.size], terms)
-}
-
 pub proof fn joins_terms(left: Sum, first: [F64], right: Sum, second: [F64]) {
   require left.is_of(first), right.is_of(second), first.size > 0, second.size > 0
   claim left.plus(right).is_of(first + second)
 
-  prove identical((first + second)[..first.size], first)
   prove identical((first + second)[first.size..], second)
 }
 
@@ -53,6 +45,8 @@ proof fn nothing_is_lost(sum: Sum, terms: [F64]) {
   } by {
     nothing_is_lost(left, terms[..cut])
     nothing_is_lost(right, terms[cut..])
+
+    // Both halves are exact, so their sum is too.
     adds_exactly(
       left,
       terms[..cut].sum(term => whole(term)),
@@ -69,9 +63,4 @@ proof fn adds_exactly(left: Sum, first: Int, right: Sum, second: Int) {
   prove identical(F64(first) + F64(second), F64(first + second))
   prove identical(F64(first + second) - F64(first), F64(second))
   prove identical(F64(first + second) - F64(second), F64(first))
-
-  rounded = left.rounded + right.rounded
-  from_right = rounded - left.rounded
-  prove left.rounded - (rounded - from_right) == 0.0
-  prove right.rounded - from_right == 0.0
 }
