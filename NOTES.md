@@ -38,4 +38,6 @@
   whose predictions equal what happened leans neither way, and is in no range.
 - A held-out share is rounded to the nearest case, but leaves at least one case on each side. So
   `check` and `fit_correction` refuse a single case.
+- Rounds that fall short of 2 / significance - 1 only by rounding are enough, as 160 are for a
+  significance of 2 / 161.
 - A weight above 1e290 is refused, because a sum of such weights could overflow.

@@ -83,24 +83,44 @@ Pass them as in `calibration.check(cases, calibration.Options { hold_out: :last(
 | `seed` | 0 | The same cases, options and seed always give the same report. |
 
 ## What's proved
-These hold, with rounding, for every call that returns.
-- Every case is in exactly one pool, equal predictions share a pool, and each pool counts just its
-  own cases. Each pool's frequency is above the one before, by more than counts as equal.
-  `reliability_curve` refuses a list only if it's empty or has a bad case.
-- A band's frequency is beyond one of its limits only by more than counts as equal.
-- A correction accepts every prediction from 0 to 1, never reverses the order of two, and never
+These hold, with rounding, for every call that returns. `check`'s `fitted` is proved to be what
+`fit_correction` returns.
+- **What's accepted.** Each of the four calls refuses a list if, and only if, it's empty, has a bad
+  case, or doesn't suit the options. Options suit it if the significance is between 0 and 1, there
+  are enough rounds, and the hold-out leaves a case on each side. The defaults suit any two or more
+  cases. Which reason a refusal gives is only tested.
+- **No panics.** `reliability_curve`, `decompose` and `fit_correction` can't panic, except at one
+  run-time check that each frequency is from 0 to 1, or by running out of memory. For `check`, that's
+  only tested.
+- **The pools.** Every case is in exactly one pool, equal predictions share a pool, and each pool
+  counts just its own cases. Each pool's frequency is above the one before, by more than counts as
+  equal.
+- **Their weights.** A pool's `weight` and `happened_weight` are sums of just its own cases, each
+  added once, and its frequency is their ratio. With the default weights, or other whole ones that
+  total at most 1e15, those sums are exact. How little the others are rounded is only tested.
+- **The bands.** There's at least one. Each is at a case's prediction, and has the frequency of that
+  case's pool. That's beyond one of its limits only by more than counts as equal. Where the limits
+  lie is only tested.
+- **The ranges.** A range is listed as overconfident only if it starts above 50% and `observed` is
+  below `stated`, or starts below 50% and `observed` is above, by more than counts as equal. No such
+  range is listed as underconfident. Finding the ranges and their numbers is only tested.
+- **The correction** accepts every prediction from 0 to 1, never reverses the order of two, and never
   leaves that range. That includes one that was restored from rows.
-- Which cases are held out depends only on their number and the options. Changing the held-out cases
-  can't change the correction, and the other cases affect the trial only through the correction.
-- The verdict is `:helps` only if the trial's error fell, and `:hurts` only if it rose, by more than
-  counts as equal.
+- **The held-out cases.** There are as many as the options ask for, and `:last(n)` takes the last n.
+  Which they are depends only on the number of cases and the options. Changing them can't change the
+  correction, and the other cases affect the trial only through the correction.
+- **The verdict** is `:helps` only if the trial's error fell, and `:hurts` only if it rose, by more
+  than counts as equal. Telling that from luck is only tested.
 
 ## What's only tested
-- That the frequencies are the best rising fit, against the textbook formula. That each is from 0 to
-  1 is checked at run time.
+- That the frequencies are the best rising fit, against the textbook formula.
+- That a pool's weights are right to about their last digit, against exact sums.
 - That rescaling the weights keeps the pools, the ranges, the verdict and the points outside their
   bands, and that frequencies which really differ stay apart.
 - That the scores match their definitions, add up, and are never negative.
-- The correction's values, and the trial's errors.
-- The bands, the p-value, the ranges and the rest of the verdict, against binomial probabilities and
-  by counting false alarms on hundreds of sets of honest predictions.
+- The p-value, the bands' limits, the ranges, the correction's values and the trial. Each has to
+  match a slow, plain version (tests/plain.tests) that sees the same simulated outcomes. That's for
+  whole weights and predictions in thousandths, on up to several thousand cases.
+- That chance is mistaken for a finding no more often than the significance allows, against binomial
+  probabilities and by counting false alarms on hundreds of sets of honest predictions.
+- That each seed and each round gets simulated outcomes of its own.
