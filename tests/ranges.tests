@@ -42,6 +42,16 @@ test "a small fault near zero isn't drowned by many honest cases" {
   expect spans(report.overconfident) == [(0.001, 0.001)]
 }
 
+test "a fault isn't drowned by the honest cases that share its pool" {
+  report = check(repeated(0.9, 4500, 5000) + repeated(1.0, 170, 200), quick)
+  expect report.curve.size == 1
+  expect report.overconfident
+    == [Range { lowest: 1.0, highest: 1.0, count: 200, stated: 1.0, observed: 0.85 }]
+
+  expect spans(check(repeated(0.01, 20, 50) + repeated(0.3, 3000, 10_000), quick).overconfident)
+    == [(0.01, 0.01)]
+}
+
 test "a slight fault in many cases isn't drowned by the luck of a few" {
   // Three points is over six standard deviations here.
   report = check(repeated(0.3, 3300, 10_000) + repeated(0.8, 8, 10), quick)
