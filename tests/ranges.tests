@@ -1,5 +1,8 @@
 import calibration { Case, Options, Range, check }
-import ./samples { Samples, WildSamples, cases_of, drawn, hit, miss, repeated, wild_cases_of }
+import random
+import ./samples {
+  Samples, WildSamples, cases_of, drawn, hit, miss, repeated, rescaled, wild_cases_of,
+}
 
 const quick = Options { rounds: 199 }
 
@@ -107,6 +110,47 @@ test "exaggerated predictions are caught on both sides, and corrected" {
   expect report.overconfident.any(range => range.lowest <= 0.98 <= range.highest)
   expect report.underconfident.is_empty() and report.fitted.trial.verdict == :helps
   expect report.fitted.correction.apply(0.964).is_near(0.75, 0.1)
+}
+
+// Returns a few groups of cases, at whole tenths, that happened exactly as often as was said.
+fn exactly_right(edit rng: random.Rng) -> List<Case> {
+  var cases = List<Case>()
+  for _ in 0..=rng.below(4) {
+    tenths = rng.below(11)
+    tens = [1, 10, 300][rng.below(3)]
+    weight = [1e-200, 0.01, 1.0, 1000.0, 1e200][rng.below(5)]
+    cases.append(rescaled(repeated(F64(tenths) / 10.0, tenths * tens, 10 * tens), weight))
+  }
+
+  cases
+}
+
+fn expect_fault_found(seed: Int) {
+  var rng = random.new(seed)
+
+  // These 200 cases are 30 to 50 points off, at one prediction or at 200 that are close together.
+  percent = 5 + 10 * rng.below(10)
+  gap = 30 + 10 * rng.below(3)
+  is_too_high = percent + gap > 100 or (percent > gap and rng.chance(0.5))
+  happened = if is_too_high { percent - gap } else { percent + gap }
+  spacing = [0.0, 1e-4][rng.below(2)]
+  fault = List.filled_by(200, at => Case {
+    prediction: F64(percent) / 100.0 + F64(at) * spacing,
+    happened: at * 7 % 20 < happened / 5,
+  })
+
+  report = check(exactly_right(edit rng) + fault, Options { rounds: 39 })
+  ranges = if is_too_high == (percent > 50) { report.overconfident } else { report.underconfident }
+  expect ranges.any(range => range.lowest <= fault[100].prediction <= range.highest)
+}
+
+test "right predictions never hide a glaring fault, however many or heavy they are" (seed: Int) {
+  expect_fault_found(seed)
+}
+
+test "that holds for a spread of faults, which every run tries" {
+  set_time_limit(120s)
+  for seed in 0..200 { expect_fault_found(seed) }
 }
 
 test "honest predictions get a range about as often as the significance allows" {
