@@ -3,8 +3,12 @@
 // The cases are cut into pieces where the curve steps, where it crosses the diagonal, and at one
 // half. A piece counts if its evidence beats the strongest piece anywhere in nearly all simulated
 // rounds. That allows for looking in many places, and for the outcomes having chosen the pieces.
+//
+// A pool can join a few predictions that are far off with many that are right. So a piece's tips
+// are searched too, in the real round and the simulated ones alike. A tip is any number of its
+// predictions from the end that's further from the pool's frequency.
 import ./cases { Case }
-import ./chance
+import ./chance { exceeds }
 import ./pools { Pool }
 import ./rounding { Sum, is_above, really_rises, sum_of }
 
@@ -20,9 +24,19 @@ pub data Range {
 
 type Side = unlikely | even | likely
 type Lean = too_low | exact | too_high
+type End = low | high
 
 // The sorted cases from `start` up to `end`.
-data Piece { start: Int, end: Int, side: Side, lean: Lean, evidence: F64 }
+data Piece { start: Int, end: Int, far_end: End, side: Side, lean: Lean, evidence: F64 }
+
+fn Piece.new(sorted: [Case], start: Int, end: Int, far_end: End) -> Piece {
+  (range, evidence) = summarize(sorted[start..end])
+  Piece { start, end, far_end, side: side_of(range.lowest), lean: range.lean(), evidence }
+}
+
+fn Piece.is_strong(self, simulated: [F64], significance: F64) -> Bool {
+  chance.p_value(@evidence, simulated) <= significance
+}
 
 fn side_of(prediction: F64) -> Side {
   if prediction < 0.5 { :unlikely } else if prediction > 0.5 { :likely } else { :even }
@@ -43,11 +57,12 @@ internal fn Range.is_overconfident(self) -> Bool {
 // Returns the ranges in rising order. `simulated` has the strongest evidence of each round.
 pub fn find(sorted: [Case], curve: [Pool], simulated: [F64], significance: F64) -> List<Range> {
   all_pieces = pieces(sorted, curve)
+    .flat_map(piece => cut_off_strong_tips(sorted, piece, simulated, significance))
   var ranges = List<Range>()
 
   // A range runs across weaker pieces that lean the same way, so one fault isn't reported in bits.
   for run in all_pieces.chunks_by(piece => (piece.side, piece.lean)) {
-    strong = run.filter(piece => chance.p_value(piece.evidence, simulated) <= significance)
+    strong = run.filter(piece => piece.is_strong(simulated, significance))
     if strong.is_empty() { continue }
     (range, _) = summarize(sorted[strong[0].start..strong[strong.size - 1].end])
     ranges.push(range)
@@ -57,7 +72,10 @@ pub fn find(sorted: [Case], curve: [Pool], simulated: [F64], significance: F64) 
 }
 
 pub fn strongest_evidence(sorted: [Case], curve: [Pool]) -> F64 {
-  pieces(sorted, curve).map(piece => piece.evidence).max() else panic("a curve has a pool")
+  pieces(sorted, curve)
+      .map(piece => max(piece.evidence, strongest_tip(sorted, piece).evidence))
+      .max()
+    else panic("a curve has a pool")
 }
 
 fn pieces(sorted: [Case], curve: [Pool]) -> List<Piece> {
@@ -65,15 +83,8 @@ fn pieces(sorted: [Case], curve: [Pool]) -> List<Piece> {
   for pool in curve {
     members = sorted[start..start + pool.count]
     for part in parts(members, pool.frequency) {
-      (range, evidence) = summarize(part)
-      found.push(Piece {
-        start,
-        end: start + part.size,
-        side: side_of(range.lowest),
-        lean: range.lean(),
-        evidence,
-      })
-
+      far_end: End = if is_above(pool.frequency, part[0].prediction) { :low } else { :high }
+      found.push(Piece(sorted, start, start + part.size, far_end))
       start += part.size
     }
   }
@@ -95,6 +106,81 @@ fn parts(members: [Case], frequency: F64) -> List<[Case]> {
     .filled_by(cuts.size - 1, at => members[cuts[at]..cuts[at + 1]])
     .filter(part => not part.is_empty())
 }
+
+// Returns the piece whole if it's strong. Otherwise each strong tip becomes a piece of its own.
+fn cut_off_strong_tips(
+  sorted: [Case],
+  piece: Piece,
+  simulated: [F64],
+  significance: F64,
+) -> List<Piece> {
+  var found = List<Piece>(), rest = piece
+  while not rest.is_strong(simulated, significance) {
+    decreases rest.end - rest.start
+
+    tip = strongest_tip(sorted, rest)
+    if not tip.is_strong(simulated, significance) { break }
+    found.push(tip)
+    rest = match rest.far_end {
+      :low => Piece(sorted, tip.end, rest.end, :low)
+      :high => Piece(sorted, rest.start, tip.start, :high)
+    }
+  }
+
+  found.push(rest)
+  found.sorted_by(part => part.start)
+}
+
+// Returns the tip with the most evidence, which may be the whole piece. Of two that tie, it's the
+// shorter.
+fn strongest_tip(sorted: [Case], piece: Piece) -> Piece {
+  members = sorted[piece.start..piece.end]
+  var tip = GrowingTip {}, best_count = members.size, best = 0.0
+  for count in 1..=members.size {
+    (at, next) = match piece.far_end {
+      :low => (count - 1, count)
+      :high => (members.size - count, members.size - count - 1)
+    }
+
+    tip.add(members[at])
+    if count < members.size and members[next].prediction == members[at].prediction { continue }
+    if exceeds(tip.evidence(), best) {
+      best_count = count
+      best = tip.evidence()
+    }
+  }
+
+  if best_count == members.size { return piece }
+  match piece.far_end {
+    :low => Piece(sorted, piece.start, piece.start + best_count, :low)
+    :high => Piece(sorted, piece.end - best_count, piece.end, :high)
+  }
+}
+
+// Has the evidence that `summarize` would find, but for one more case at a time, so that a piece's
+// tips take one pass. It drifts in its last digits, so it's only used to choose among them.
+data GrowingTip {
+  weight: F64 = 0.0,
+  // The weight of the cases that had their less likely outcome.
+  upset_weight: F64 = 0.0,
+  // The mean distance from certainty.
+  doubt: F64 = 0.0,
+  // The sum of the squares of the cases' shares, which is 1 over their effective count.
+  concentration: F64 = 0.0,
+}
+
+fn GrowingTip.add(edit self, case: Case) {
+  // Weights become shares before they're multiplied, or they could overflow or underflow.
+  weight = @weight + case.weight
+  kept = @weight / weight
+  share = case.weight / weight
+  @weight = weight
+  @upset_weight += if case.happened == (case.prediction > 0.5) { 0.0 } else { case.weight }
+  @doubt = kept * @doubt + share * min(case.prediction, 1.0 - case.prediction)
+  @concentration = kept * kept * @concentration + share * share
+}
+
+fn GrowingTip.evidence(self) -> F64 { divergence(@upset_weight / @weight, @doubt) / @concentration }
 
 // Returns the range of cases that are all on one side of one half, and the evidence that it's
 // wrong.

@@ -103,11 +103,35 @@ fn lean(cases: [Case]) -> Int {
   sign(cases.sum(case => case.weight * (thousandths(case.prediction) - 1000.0 * outcome(case))))
 }
 
+// Each piece starts with the cases that are furthest from its pool's frequency.
 fn pieces(curve: [List<Case>]) -> List<List<Case>> {
   curve.flat_map(pool => {
     height = frequency(pool)
-    pool.chunks_by(case => (side(case), case.prediction < height)).map(piece => copy piece)
+    pool
+      .chunks_by(case => (side(case), case.prediction < height))
+      .map(piece => if piece[0].prediction < height { copy piece } else { piece.reversed() })
   })
+}
+
+// Tries the piece's first prediction, its first two, and so on up to all of them.
+fn strongest_tip(piece: [Case]) -> List<Case> {
+  var tip = List<Case>(), best = copy piece, most = 0.0
+  for group in piece.chunks_by(case => case.prediction) {
+    tip.extend(group)
+    found = evidence(tip)
+    if found > most * (1.0 + 1e-7) {
+      best = tip
+      most = found
+    }
+  }
+
+  best
+}
+
+fn with_tips_cut_off(piece: [Case], is_strong: fn([Case]) -> Bool) -> List<List<Case>> {
+  tip = strongest_tip(piece)
+  if is_strong(piece) or not is_strong(tip) { return [copy piece] }
+  with_tips_cut_off(piece[tip.size..], is_strong) + [tip]
 }
 
 // Kish's effective sample size, times the Kullback-Leibler divergence.
@@ -127,10 +151,17 @@ fn evidence(piece: [Case]) -> F64 {
 // Returns the overconfident ranges, and the underconfident ones.
 pub fn ranges(cases: [Case], options: Options) -> (List<Range>, List<Range>) {
   strongest = honest_rounds(cases, options)
-    .map(curve => pieces(curve).map(piece => evidence(piece)).sorted().reversed()[0])
+    .map(curve => pieces(curve).map(piece => evidence(strongest_tip(piece))).sorted().reversed()[0])
+
+  all = pieces(pools(cases))
+    .flat_map(piece => with_tips_cut_off(piece, part => {
+      share_as_large(evidence(part), strongest) <= options.significance
+    }))
+    .map(piece => piece.sorted_by(case => case.prediction))
+    .sorted_by(piece => piece[0].prediction)
 
   var overconfident = List<Range>(), underconfident = List<Range>()
-  for run in pieces(pools(cases)).chunks_by(piece => (side(piece[0]), lean(piece))) {
+  for run in all.chunks_by(piece => (side(piece[0]), lean(piece))) {
     is_strong = run.map(piece => share_as_large(evidence(piece), strongest) <= options.significance)
     first = is_strong.find(true) else continue
     last = is_strong.size - 1 - (is_strong.reversed().find(true) else panic("one was found"))

@@ -55,6 +55,11 @@ test "a fault isn't drowned by the honest cases that share its pool" {
     == [(0.01, 0.01)]
 }
 
+test "a stronger fault doesn't hide a second one in the same pool" {
+  cases = repeated(0.7, 7000, 10_000) + repeated(0.9, 30, 50) + repeated(1.0, 3, 5)
+  expect spans(check(cases, quick).overconfident) == [(0.9, 1.0)]
+}
+
 test "a slight fault in many cases isn't drowned by the luck of a few" {
   // Three points is over six standard deviations here.
   report = check(repeated(0.3, 3300, 10_000) + repeated(0.8, 8, 10), quick)
