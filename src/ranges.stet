@@ -135,6 +135,8 @@ fn cut_off_strong_tips(
 // shorter.
 fn strongest_tip(sorted: [Case], piece: Piece) -> Piece {
   members = sorted[piece.start..piece.end]
+  if members[0].prediction == members[members.size - 1].prediction { return piece }
+
   var tip = GrowingTip {}, best_count = members.size, best = 0.0
   for count in 1..=members.size {
     (at, next) = match piece.far_end {
@@ -144,7 +146,7 @@ fn strongest_tip(sorted: [Case], piece: Piece) -> Piece {
 
     tip.add(members[at])
     if count < members.size and members[next].prediction == members[at].prediction { continue }
-    if exceeds(tip.evidence(), best) {
+    if not tip.is_surely_below(best) and exceeds(tip.evidence(), best) {
       best_count = count
       best = tip.evidence()
     }
@@ -181,6 +183,14 @@ fn GrowingTip.add(edit self, case: Case) {
 }
 
 fn GrowingTip.evidence(self) -> F64 { divergence(@upset_weight / @weight, @doubt) / @concentration }
+
+// Rules out most tips without the cost of logarithms. A divergence is at most the squared gap over
+// twice the lesser of the two variances.
+fn GrowingTip.is_surely_below(self, evidence: F64) -> Bool {
+  upsets = @upset_weight / @weight
+  variance = min(upsets * (1.0 - upsets), @doubt * (1.0 - @doubt))
+  (upsets - @doubt).powi(2) < 2.0 * variance * @concentration * evidence
+}
 
 // Returns the range of cases that are all on one side of one half, and the evidence that it's
 // wrong.
