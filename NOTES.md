@@ -35,7 +35,8 @@
   whichever way they're off.
 - Ranges are made of pieces of pools, which are cut at one half and where predictions pass the
   pool's frequency. If a piece is weak evidence as a whole, but its predictions furthest from that
-  frequency are strong evidence, they become a piece of their own.
+  frequency are strong evidence, they become a piece of their own. If they're most of it, a weak
+  rest counts as leaning the way that the whole piece did.
 - A range runs from its first to its last piece of strong evidence, and may include weaker pieces
   that lean the same way. It describes its cases together, and not each prediction in it. A piece
   whose predictions equal what happened leans neither way, and is in no range.

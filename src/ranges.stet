@@ -34,6 +34,8 @@ fn Piece.new(sorted: [Case], start: Int, end: Int, far_end: End) -> Piece {
   Piece { start, end, far_end, side: side_of(range.lowest), lean: range.lean(), evidence }
 }
 
+fn Piece.count(self) -> Int { @end - @start }
+
 fn Piece.is_strong(self, simulated: [F64], significance: F64) -> Bool {
   chance.p_value(@evidence, simulated) <= significance
 }
@@ -127,7 +129,10 @@ fn cut_off_strong_tips(
     }
   }
 
-  found.push(rest)
+  // A strong tip tends to leave cases that lean the other way by luck. If they're the lesser part
+  // of the piece, they don't break a range in two.
+  is_scrap = 2 * rest.count() < piece.count() and not rest.is_strong(simulated, significance)
+  found.push(if is_scrap { Piece { ..rest, lean: piece.lean } } else { rest })
   found.sorted_by(part => part.start)
 }
 

@@ -128,10 +128,19 @@ fn strongest_tip(piece: [Case]) -> List<Case> {
   best
 }
 
-fn with_tips_cut_off(piece: [Case], is_strong: fn([Case]) -> Bool) -> List<List<Case>> {
-  tip = strongest_tip(piece)
-  if is_strong(piece) or not is_strong(tip) { return [copy piece] }
-  with_tips_cut_off(piece[tip.size..], is_strong) + [tip]
+// `lean` is the way that it counts as leaning, when pieces are joined into ranges.
+data Part { cases: List<Case>, lean: Int }
+
+fn with_tips_cut_off(piece: [Case], is_strong: fn([Case]) -> Bool) -> List<Part> {
+  var parts = List<Part>(), rest = copy piece
+  while not is_strong(rest) and is_strong(strongest_tip(rest)) {
+    tip = strongest_tip(rest)
+    rest.remove_range(0, tip.size)
+    parts.push(Part { cases: tip, lean: lean(tip) })
+  }
+
+  stands_alone = is_strong(rest) or rest.size >= piece.size - rest.size
+  parts + [Part { cases: rest, lean: if stands_alone { lean(rest) } else { lean(piece) } }]
 }
 
 // Kish's effective sample size, times the Kullback-Leibler divergence.
@@ -153,19 +162,19 @@ pub fn ranges(cases: [Case], options: Options) -> (List<Range>, List<Range>) {
   strongest = honest_rounds(cases, options)
     .map(curve => pieces(curve).map(piece => evidence(strongest_tip(piece))).sorted().reversed()[0])
 
-  all = pieces(pools(cases))
+  parts = pieces(pools(cases))
     .flat_map(piece => with_tips_cut_off(piece, part => {
       share_as_large(evidence(part), strongest) <= options.significance
     }))
-    .map(piece => piece.sorted_by(case => case.prediction))
-    .sorted_by(piece => piece[0].prediction)
+    .sorted_by(part => part.cases[0].prediction)
 
   var overconfident = List<Range>(), underconfident = List<Range>()
-  for run in all.chunks_by(piece => (side(piece[0]), lean(piece))) {
-    is_strong = run.map(piece => share_as_large(evidence(piece), strongest) <= options.significance)
+  for run in parts.chunks_by(part => (side(part.cases[0]), part.lean)) {
+    is_strong =
+      run.map(part => share_as_large(evidence(part.cases), strongest) <= options.significance)
     first = is_strong.find(true) else continue
     last = is_strong.size - 1 - (is_strong.reversed().find(true) else panic("one was found"))
-    members = run[first..last + 1].flat_map(piece => piece)
+    members = run[first..last + 1].flat_map(part => part.cases).sorted_by(case => case.prediction)
     range = Range {
       lowest: members[0].prediction,
       highest: members[members.size - 1].prediction,

@@ -78,6 +78,14 @@ test "a range bridges a weak piece only if it leans the same way" {
     == [(0.7, 0.7), (0.95, 0.95)]
 }
 
+test "a range bridges the rest of a piece with a strong tip, unless that's most of the piece" {
+  // The cases at 0.8 share a pool with those at 0.9, and by themselves lean the other way.
+  faults = repeated(0.6, 80, 200) + repeated(0.9, 19, 30)
+  expect spans(check(faults + repeated(0.8, 23, 25), quick).overconfident) == [(0.6, 0.9)]
+  expect spans(check(faults + repeated(0.8, 801, 1000), quick).overconfident)
+    == [(0.6, 0.6), (0.9, 0.9)]
+}
+
 test "one heavy miss isn't evidence, but many light ones are" {
   expect check(repeated(0.8, 80, 100) + [miss(0.8, 500.0)], quick).overconfident.is_empty()
   light = repeated(0.8, 50, 100).map(case => Case { ..case, weight: 1e-300 })
