@@ -18,6 +18,13 @@ test "for one prediction, the band is the binomial's" {
   expect report.miscalibration_p_value.is_near(0.326, 0.02)
 }
 
+test "a band isn't widened by how its significance rounds" {
+  // 0.58 of 100 is 29 at each end, and so is 0.581, but in floats the first is just under that.
+  cases = drawn(1, 50, _ => 0.5)
+  expect check(cases, Options { significance: 0.58, rounds: 99 }).bands
+    == check(cases, Options { significance: 0.581, rounds: 99 }).bands
+}
+
 test "a heavy case is one draw of chance, and not many" {
   band = check(repeated(0.5, 50, 100) + [hit(0.5, 900.0)]).bands[0]
   expect band.low < 0.05 and band.high > 0.95
