@@ -153,7 +153,7 @@ test "a range doesn't bridge predictions that were exactly right" {
 }
 
 test "a tip doesn't take in a case that adds only last digits to its evidence" {
-  light = miss(0.8, each(1e-12, 1e-15, 1e-17))
+  light = miss(0.9, each(1e-12, 1e-15, 1e-17))
   cases = repeated(0.7, 700, 1000) + [light] + repeated(0.99, 14, 20)
   expect overconfident_spans(cases, each(rounding_factors)) == [(0.99, 0.99)]
 }
