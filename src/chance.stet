@@ -6,7 +6,7 @@
 import parallel
 import random
 import ./options { InvalidOptions, Options }
-import ./rounding { is_above }
+import ./rounding { is_above, round_down }
 
 // Far more than rounding puts between two equal sums, and far less than chance does.
 const tie_tolerance = 1e-7
@@ -35,7 +35,8 @@ pub fn Simulation.new(options: Options) -> Simulation fails InvalidOptions {
 
   // No value could then be rare enough to count, and that would look like a clean result.
   if is_above(2.0, rare_rounds) { fail :too_few_rounds }
-  Simulation { seed: options.seed, rounds: options.rounds, tail: max(Int(rare_rounds / 2.0), 1) }
+  tail = max(round_down(rare_rounds / 2.0), 1)
+  Simulation { seed: options.seed, rounds: options.rounds, tail }
 }
 
 // Returns the result of each round. They run on all cores, and don't depend on how many there are.

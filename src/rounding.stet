@@ -11,6 +11,9 @@ pub fn is_above(value: F64, other: F64) -> Bool { value - other > tolerance * va
 
 pub fn are_equal(a: F64, b: F64) -> Bool { (a - b).abs() <= tolerance * max(a, b) }
 
+// A number that's short of a whole one only by rounding counts as that one. It can't be negative.
+pub inline fn round_down(value: F64) -> Int { Int(value * (1.0 + tolerance)) }
+
 // A total that's right to about its last digit. A plain one drifts further with each term, and
 // would soon be off by more than the tolerance.
 pub type Sum { rounded: F64, lost: F64 }
