@@ -100,6 +100,8 @@ pub fn fit_correction(cases: [Case], options: Options = Options {}) -> TestedCor
     result.trial.count == result.is_held_out.count(is_held => is_held)
   }
 
+  claim if succeeds { result.trial.agrees_with_its_errors() }
+
   input.validate(cases)
   fitting.fit_and_judge(cases, options)
 }

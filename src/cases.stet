@@ -39,10 +39,9 @@ pub fn in_prediction_order(cases: [Case]) -> List<Case> {
   cases.sorted_by(case => case.prediction)
 }
 
+// The limit on weights is written out, so that a change to `max_weight` can't change the claims.
 pub spec fn are_valid(cases: [Case]) -> Bool {
-  every case in cases {
-    0.0 <= case.prediction <= 1.0 and 0.0 < case.weight <= max_weight
-  }
+  every case in cases { 0.0 <= case.prediction <= 1.0 and 0.0 < case.weight <= 1e290 }
 }
 
 pub spec fn is_in_order(cases: [Case]) -> Bool {

@@ -44,6 +44,7 @@ pub fn Correction.from_rows(take rows: List<Row>) -> Correction fails InvalidRow
 }
 
 pub fn Correction.apply(self, prediction: F64) -> F64 fails NotAProbability {
+  claim never panics
   claim succeeds == (0.0 <= prediction <= 1.0)
   claim if succeeds { 0.0 <= result <= 1.0 }
   claim every row in @rows {

@@ -22,6 +22,8 @@ pub fn fit_and_judge(cases: [Case], options: Options) -> TestedCorrection fails 
     result.trial.count == result.is_held_out.count(is_held => is_held)
   }
 
+  claim if succeeds { result.trial.agrees_with_its_errors() }
+
   simulation = chance.Simulation(options)
   is_held_out = choose_held_out(cases.size, options)
   correction = fit(select(cases, is_held_out, false))

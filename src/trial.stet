@@ -21,8 +21,7 @@ fn Stake.gain(self, happened: Bool) -> F64 {
 pub fn judge(correction: Correction, cases: [Case], simulation: Simulation) -> Trial {
   proved require are_valid(cases)
   claim result.count == cases.size
-  claim if result.verdict == :helps { really_rises(result.error_after, result.error_before) }
-  claim if result.verdict == :hurts { really_rises(result.error_before, result.error_after) }
+  claim result.agrees_with_its_errors()
 
   total = sum_of(cases, case => case.weight)
   var before = Sum(), after = Sum(), gain = Sum(), stakes = List<Stake>()
@@ -73,4 +72,13 @@ fn limits_of_luck(stakes: [Stake], simulation: Simulation) -> (F64, F64) {
   })
 
   simulation.limits(lucky_gains)
+}
+
+// It helps only if the error fell, and hurts only if it rose, by more than rounding explains.
+pub spec fn Trial.agrees_with_its_errors(self) -> Bool {
+  match @verdict {
+    :helps => really_rises(@error_after, @error_before)
+    :hurts => really_rises(@error_before, @error_after)
+    :unclear => true
+  }
 }
