@@ -2,7 +2,19 @@
 
 ## Open questions about the spec
 - **What does a weight mean?** Here it says how much one event matters, and not how many times it
-  occurred. A heavy case moves the curve more, but is still one draw of chance.
+  occurred. A heavy case moves the curve more, but is still one draw of chance. So it can hide a
+  fault in its pool: 40 hits in 100 at 0.7 are an overconfident range, but not beside one miss of
+  weight 1,000 at 0.71. The ranges could also be sought with the weights left out.
+- **Should the ranges look across pools, and in the middle of one?** Here they do neither. Of 200
+  drawn sets of 2,000 mildly overconfident cases, 165 had a p-value of at most 0.05, but only 79 had
+  an overconfident range. And 25 hits in 50 at 0.801 go unreported between 10,000 cases at 0.8 and
+  10,000 at 0.802, if all three share a pool. Searching every stretch of predictions could find
+  both, but would take longer, and ask for stronger evidence everywhere else.
+- **Should a correction of a few cases stay nearer to what happened?** Here its imaginary case (see
+  below) takes nine misses at 0.001 to 0.1. One miss of weight 1,000 at 0.01 takes everything from
+  0.01 to 0.3 to 0.47, though 200 light cases at 0.1 and 0.3 were exactly right. The trial is what
+  warns of that. A lighter imaginary case would do less harm there, but leave the ends of the table
+  nearer to certainty.
 - **May a weight be zero?** Here it's refused. A pool of such cases would have no frequency, and
   dropping them would leave cases that belong to no pool.
 - **Overconfident compared with what?** Here it means closer to certainty than the outcomes justify:
@@ -27,8 +39,9 @@
 ## Other rules that a user would notice
 - The curve, the scores, the bands and the ranges use all the cases. Only the correction leaves the
   held-out ones out, and it isn't fitted again afterward.
-- Where the fitted curve is equal to 0 or 1, the correction adds one imaginary case that went the
-  other way, so four hits out of four become 0.8. The curve in the report is left as it is.
+- Where the fitted curve is equal to 0 or 1, the correction adds one imaginary case, of that pool's
+  average weight, that went the other way. So four hits out of four become 0.8. The curve in the
+  report is left as it is.
 - A simulated score, gain or piece of evidence ties with the real one if they're within about 1e-7
   of their size, and a tie is put down to chance.
 - A range never crosses one half. Predictions of exactly one half that are off are underconfident,
@@ -43,5 +56,5 @@
 - A held-out share is rounded to the nearest case, but leaves at least one case on each side. So
   `check` and `fit_correction` refuse a single case.
 - Rounds that fall short of 2 / significance - 1 only by rounding are enough, as 160 are for a
-  significance of 2 / 161.
-- A weight above 1e290 is refused, because a sum of such weights could overflow.
+  significance of 2 / 161. In the same way, 0.58 with 99 rounds puts a band's limits at the 29th
+  value from each end, and not the 28th.

@@ -50,14 +50,18 @@ demo/main.stet is a longer example, which prints a whole report.
 | `fitted.correction` | A table of `rows`, and `apply(prediction)`, which follows a straight line between rows and stays flat beyond them. To keep it, save the rows, and restore them with `Correction.from_rows`. |
 | `fitted.trial` | The error on the held-out cases before and after that table, and a `verdict` of `:helps`, `:unclear` or `:hurts`. `fitted.is_held_out` says which cases those were. |
 
+**No ranges doesn't mean that the predictions are calibrated.** A slight fault that's spread over
+the whole scale often shows only in `miscalibration_p_value`. A fault can also be missed if it
+shares a pool with far more cases on both sides of it, or with a far heavier case.
+
 `reliability_curve(cases)`, `decompose(cases)` and `fit_correction(cases, options)` return just
 `curve`, `scores` and `fitted`. On a million cases and four cores, each takes under half a second,
-and `check` takes about 12 seconds and 110 MB (bench/main.stet). Its time is in proportion to cases
+and `check` takes about 10 seconds and 110 MB (bench/main.stet). Its time is in proportion to cases
 times rounds.
 
-Predictions are from 0 to 1, and weights are above 0. A bad case makes the call fail with its
-position. A weight says how much one event matters, so enter ten events as ten cases. All that's
-said about chance assumes that the events are independent.
+Predictions are from 0 to 1, and weights are above 0 and at most 1e290. A bad case makes the call
+fail with its position. A weight says how much one event matters, so enter ten events as ten cases.
+All that's said about chance assumes that the events are independent.
 
 ## What counts as equal
 **Two numbers count as equal if they differ by at most 1e-14 of the larger.** That goes for
@@ -90,8 +94,8 @@ These hold, with rounding, for every call that returns. `check`'s `fitted` is pr
   are enough rounds, and the hold-out leaves a case on each side. The defaults suit any two or more
   cases. Which reason a refusal gives is only tested.
 - **No panics.** `reliability_curve`, `decompose` and `fit_correction` can't panic, except at one
-  run-time check that each frequency is from 0 to 1, or by running out of memory. For `check`, that's
-  only tested.
+  run-time check that each frequency is from 0 to 1, or by running out of memory. Nor can a
+  correction's `apply`. For `check`, that's only tested.
 - **The pools.** Every case is in exactly one pool, equal predictions share a pool, and each pool
   counts just its own cases. Each pool's frequency is above the one before, by more than counts as
   equal.
@@ -121,6 +125,7 @@ These hold, with rounding, for every call that returns. `check`'s `fitted` is pr
 - The p-value, the bands' limits, the ranges, the correction's values and the trial. Each has to
   match a slow, plain version (tests/plain.tests) that sees the same simulated outcomes. That's for
   whole weights and predictions in thousandths, on up to several thousand cases.
+- That a glaring fault gets a range, among any number of predictions that were exactly right.
 - That chance is mistaken for a finding no more often than the significance allows, against binomial
   probabilities and by counting false alarms on hundreds of sets of honest predictions.
 - That each seed and each round gets simulated outcomes of its own.

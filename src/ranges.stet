@@ -74,10 +74,9 @@ pub fn find(sorted: [Case], curve: [Pool], simulated: [F64], significance: F64) 
 }
 
 pub fn strongest_evidence(sorted: [Case], curve: [Pool]) -> F64 {
-  pieces(sorted, curve)
-      .map(piece => max(piece.evidence, strongest_tip(sorted, piece).evidence))
-      .max()
-    else panic("a curve has a pool")
+  strongest =
+    pieces(sorted, curve).map(piece => max(piece.evidence, strongest_tip(sorted, piece).evidence))
+  strongest.max() else panic("a curve has a pool")
 }
 
 fn pieces(sorted: [Case], curve: [Pool]) -> List<Piece> {
