@@ -5,16 +5,16 @@
   occurred. A heavy case moves the curve more, but is still one draw of chance. So it can hide a
   fault in its pool: 40 hits in 100 at 0.7 are an overconfident range, but not beside one miss of
   weight 1,000 at 0.71. The ranges could also be sought with the weights left out.
-- **Should the ranges look across pools, and in the middle of one?** Here they do neither. Of 200
-  drawn sets of 2,000 mildly overconfident cases, 165 had a p-value of at most 0.05, but only 79 had
-  an overconfident range. And 25 hits in 50 at 0.801 go unreported between 10,000 cases at 0.8 and
-  10,000 at 0.802, if all three share a pool. Searching every stretch of predictions could find
-  both, but would take longer, and ask for stronger evidence everywhere else.
+- **Should the ranges look across pools, and at faults that the curve doesn't show?** Here they do
+  neither. Of 200 drawn sets of 2,000 mildly overconfident cases, 165 had a p-value of at most 0.05,
+  but only 79 had an overconfident range. And 25 hits in 50 at 0.801 go unreported beside 8,060 in
+  10,000 at 0.8, since their pool's frequency is 0.804. Searching every stretch of predictions could
+  find both, but would take longer, and ask for stronger evidence everywhere else.
 - **Should a correction of a few cases stay nearer to what happened?** Here its imaginary case (see
   below) takes nine misses at 0.001 to 0.1. One miss of weight 1,000 at 0.01 takes everything from
-  0.01 to 0.3 to 0.47, though 200 light cases at 0.1 and 0.3 were exactly right. The trial is what
-  warns of that. A lighter imaginary case would do less harm there, but leave the ends of the table
-  nearer to certainty.
+  0.01 to 0.3 to 0.47, though 200 light cases at 0.1 and 0.3 were exactly right. Such a correction
+  is still returned, and only its trial shows that it doesn't help. A lighter imaginary case would
+  do less harm there, but leave the ends of the table nearer to certainty.
 - **May a weight be zero?** Here it's refused. A pool of such cases would have no frequency, and
   dropping them would leave cases that belong to no pool.
 - **Overconfident compared with what?** Here it means closer to certainty than the outcomes justify:

@@ -51,8 +51,9 @@ demo/main.stet is a longer example, which prints a whole report.
 | `fitted.trial` | The error on the held-out cases before and after that table, and a `verdict` of `:helps`, `:unclear` or `:hurts`. `fitted.is_held_out` says which cases those were. |
 
 **No ranges doesn't mean that the predictions are calibrated.** A slight fault that's spread over
-the whole scale often shows only in `miscalibration_p_value`. A fault can also be missed if it
-shares a pool with far more cases on both sides of it, or with a far heavier case.
+the whole scale often shows only in `miscalibration_p_value`. A small group of bad predictions can
+also be missed, if many others at nearly the same prediction make the curve look right there, or if
+it shares a pool with a far heavier case.
 
 `reliability_curve(cases)`, `decompose(cases)` and `fit_correction(cases, options)` return just
 `curve`, `scores` and `fitted`. On a million cases and four cores, each takes under half a second,
