@@ -1,6 +1,7 @@
 import calibration { Case, InvalidCases, InvalidOptions, Options, fit_correction }
 import ./samples {
-  Samples, WildSamples, cases_of, hit, miss, repeated, rescaled, wild_cases_of, wild_predictions,
+  Samples, WildSamples, any_factor, cases_of, hit, miss, repeated, rescaled, wild_cases_of,
+  wild_predictions, with_runs,
 }
 
 // The rows of a correction that's fitted to exactly these cases.
@@ -103,6 +104,38 @@ test "a fitted correction keeps order and range, even for extreme numbers" (samp
   correction = fit_correction(wild_cases_of(samples)).correction
   corrected = wild_predictions.map(prediction => correction.apply(prediction))
   expect corrected.is_sorted() and corrected.all(value => 0.0 <= value <= 1.0)
+}
+
+// Weights become shares first, since a tiny weight times a tiny value would be lost.
+fn weighted_mean(cases: [Case], value: fn(Case) -> F64) -> F64 {
+  total = cases.sum(case => case.weight)
+  cases.sum(case => case.weight / total * value(case))
+}
+
+// Nothing in a row's cases speaks for a value beyond both what happened and what they stated.
+fn expect_supported_rows(cases: [Case]) {
+  for (lowest, highest, corrected) in fitted_rows(cases) {
+    own = cases.filter(case => lowest <= case.prediction <= highest)
+    observed = weighted_mean(own, case => if case.happened { 1.0 } else { 0.0 })
+    stated = weighted_mean(own, case => case.prediction)
+    rounding = 1e-14 * corrected + 1e-300
+    expect min(observed, stated) - rounding <= corrected <= max(observed, stated) + rounding
+  }
+}
+
+test "a row is between what happened and what was stated" (samples: Samples) {
+  expect_supported_rows(cases_of(samples))
+}
+
+test "a row is between them for extreme numbers too" (samples: WildSamples) {
+  expect_supported_rows(wild_cases_of(samples))
+}
+
+test "a row is between them when there are runs at the ends, at any scale" (seed: Int) {
+  cases = with_runs(seed)
+  for factor in [1.0, any_factor(seed), 5e-324, 1e287] {
+    expect_supported_rows(rescaled(cases, factor))
+  }
 }
 
 test "the default options are those in README.md" {

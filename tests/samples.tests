@@ -92,6 +92,28 @@ pub fn full_of_ties(seed: Int) -> List<Case> {
   if cases.size < 2 { repeated(0.3, 3, 10) } else { cases }
 }
 
+// Returns cases that start with a run of misses and end with a run of hits. Beside each run are
+// groups where the other outcome is rare, so the correction often has to join them to it.
+// Predictions are in thousandths, and weights are whole numbers up to 1,000.
+pub fn with_runs(seed: Int) -> List<Case> {
+  var rng = random.new(seed), cases = List<Case>()
+  for happened in [false, true] {
+    // A group's distance is from certainty, in thousandths.
+    var distance = [0, 1, 50, 100, 200][rng.below(5)]
+    for group in 0..=rng.below(5) {
+      prediction = F64(if happened { 1000 - distance } else { distance }) / 1000.0
+      upsets = if group == 0 { 0 } else { rng.below(3) }
+      count = upsets + [1, 2, 3, 8, 9, 19][rng.below(6)]
+      weight = [1.0, 1.0, 2.0, 3.0, 1000.0][rng.below(5)]
+      hits = if happened { count - upsets } else { upsets }
+      cases.append(rescaled(repeated(prediction, hits, count), weight))
+      distance += [1, 25, 50][rng.below(3)]
+    }
+  }
+
+  cases
+}
+
 // Returns a number to rescale weights by, from 1e-280 to 1e280.
 pub fn any_factor(seed: Int) -> F64 {
   var rng = random.stream(seed, 1)
