@@ -10,11 +10,6 @@
   but only 79 had an overconfident range. And 25 hits in 50 at 0.801 go unreported beside 8,060 in
   10,000 at 0.8, since their pool's frequency is 0.804. Searching every stretch of predictions could
   find both, but would take longer, and ask for stronger evidence everywhere else.
-- **Should a correction of a few cases stay nearer to what happened?** Here its imaginary case (see
-  below) takes nine misses at 0.001 to 0.1. One miss of weight 1,000 at 0.01 takes everything from
-  0.01 to 0.3 to 0.47, though 200 light cases at 0.1 and 0.3 were exactly right. Such a correction
-  is still returned, and only its trial shows that it doesn't help. A lighter imaginary case would
-  do less harm there, but leave the ends of the table nearer to certainty.
 - **May a weight be zero?** Here it's refused. A pool of such cases would have no frequency, and
   dropping them would leave cases that belong to no pool.
 - **Overconfident compared with what?** Here it means closer to certainty than the outcomes justify:
@@ -34,14 +29,14 @@
 6. Honest predictions are called overconfident no more often than the significance level allows, and
    the same goes for being told that a correction helps.
 7. Multiplying every weight by the same number leaves the pools, the ranges, the verdict and the
-   points outside their bands as they were, within the limit that README.md gives.
+   points outside their bands as they were, within the limit that README.md gives. The pools are
+   both the curve's and the correction's.
+8. Each fitted row's corrected value lies between how often its fitting cases happened and what they
+   stated on average, both weighted, apart from rounding.
 
 ## Other rules that a user would notice
 - The curve, the scores, the bands and the ranges use all the cases. Only the correction leaves the
   held-out ones out, and it isn't fitted again afterward.
-- Where the fitted curve is equal to 0 or 1, the correction adds one imaginary case, of that pool's
-  average weight, that went the other way. So four hits out of four become 0.8. The curve in the
-  report is left as it is.
 - A simulated score, gain or piece of evidence ties with the real one if they're within about 1e-7
   of their size, and a tie is put down to chance.
 - A range never crosses one half. Predictions of exactly one half that are off are underconfident,

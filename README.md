@@ -64,6 +64,23 @@ Predictions are from 0 to 1, and weights are above 0 and at most 1e290. A bad ca
 fail with its position. A weight says how much one event matters, so enter ten events as ten cases.
 All that's said about chance assumes that the events are independent.
 
+## How the correction is fitted
+Each pool of the fitting cases becomes a row, which is corrected to the pool's frequency. But a few
+cases can't settle that something never or always happens. So for a pool of n cases:
+- If its frequency is 0, its value is the lesser of 1 / (n + 1) and the weighted mean of its
+  predictions. Nineteen misses at 0.1 become 0.05, and nine misses at 0.001 stay at 0.001.
+- If its frequency equals 1, its value is the greater of n / (n + 1) and that mean. Four hits at 0.6
+  become 0.8, and nine hits at 0.999 stay at 0.999.
+- If the table then wouldn't rise, neighbors are joined. The pool goes in at its new value, and
+  weighs one average case more than its own cases do.
+
+So each row's value lies between how often its fitting cases happened and what they stated on
+average, both weighted, apart from rounding.
+
+**A bold prediction can be left as it was,** however few cases bear it out. One hit at 0.99, alone
+in its pool, stays at 0.99. Predictions of exactly 0 that all missed, alone in their pool, stay at
+0, and likewise at 1. So `apply` can return exactly 0 or 1.
+
 ## What counts as equal
 **Two numbers count as equal if they differ by at most 1e-14 of the larger.** That goes for
 frequencies, the limits of bands, a prediction beside a frequency, and the trial's two errors. So
@@ -126,6 +143,7 @@ These hold, with rounding, for every call that returns. `check`'s `fitted` is pr
 - The p-value, the bands' limits, the ranges, the correction's values and the trial. Each has to
   match a slow, plain version (tests/plain.tests) that sees the same simulated outcomes. That's for
   whole weights and predictions in thousandths, on up to several thousand cases.
+- That each fitted row is between what happened and what was stated, with extreme numbers too.
 - That a glaring fault gets a range, among any number of predictions that were exactly right.
 - That chance is mistaken for a finding no more often than the significance allows, against binomial
   probabilities and by counting false alarms on hundreds of sets of honest predictions.

@@ -74,7 +74,8 @@ fn select(cases: [Case], is_held_out: [Bool], wanted: Bool) -> List<Case> {
 fn fit(cases: [Case]) -> Correction {
   proved require cases.size > 0 and input.are_valid(cases)
 
-  curve = pools.without_certainty(pools.pool_sorted(input.in_prediction_order(cases)))
+  sorted = input.in_prediction_order(cases)
+  curve = pools.softened(pools.pool_sorted(sorted), sorted)
   Correction.from_rows(curve.map(row_of)) catch _ { panic("a curve's pools are in rising order") }
 }
 

@@ -177,37 +177,70 @@ pub fn pool_sorted(sorted: [Case]) -> List<Pool> {
 }
 
 // A curve usually ends in pools where nothing or everything happened, often of just a few cases.
-// Taken as a forecast, that would be overconfident itself, so each of those pools gets one
-// imaginary case, of its average weight, that went the other way.
-pub fn without_certainty(curve: [Pool]) -> List<Pool> {
-  proved require rises(curve) and any total: Size { counts(curve, total) }
+// Taken as a forecast, that would be overconfident itself, so each of those pools is moved toward
+// what its cases stated. The weights in the result are only right in proportion to each other.
+pub fn softened(curve: [Pool], sorted: [Case]) -> List<Pool> {
+  proved require rises(curve) and counts(curve, sorted.size)
   claim rises(result) and (result.size > 0) == (curve.size > 0)
 
-  var tallies = List<Tally>()
+  // A join needs a share of a weight, and a tiny weight has no digits for that. So all are doubled,
+  // which is exact, until their total is near the top of a float's range.
+  (_, exponent) = curve.sum(pool => pool.weight).frexp()
+  doublings = 1020 - exponent
+
+  var tallies = List<Tally>(), start = 0
   for at, pool in curve {
     invariant rises(pools_of(tallies)) and (tallies.size > 0) == (at > 0)
     invariant at == 0 or every tally in tallies { tally.highest <= curve[at - 1].highest }
-    invariant case_count(tallies) == curve[..at].sum(done => done.count)
+    invariant case_count(tallies) == start == curve[..at].sum(done => done.count)
 
-    push_rising(edit tallies, doubted(pool))
+    push_rising(edit tallies, doubted(pool, sorted[start..start + pool.count], doublings))
+    start += pool.count
   }
 
   tallies.map(tally => tally.pool())
 }
 
-fn doubted(pool: Pool) -> Tally {
-  extra = pool.weight / F64(pool.count)
-  var happened = Sum(pool.happened_weight), missed = Sum(pool.weight - pool.happened_weight)
-  if pool.frequency == 0.0 { happened.add(extra) }
-  if are_equal(pool.frequency, 1.0) { missed.add(extra) }
+// A pool with just one outcome gets an imaginary case, of its average weight. That moves it as far
+// as one with the other outcome would, but never past what its `own` cases stated.
+fn doubted(pool: Pool, own: [Case], doublings: Int) -> Tally {
+  var weight = pool.weight.ldexp(doublings), happened = pool.happened_weight.ldexp(doublings)
+  var frequency = pool.frequency
+  if frequency == 0.0 or are_equal(frequency, 1.0) {
+    count = F64(pool.count)
+    stated = mean_prediction(pool, own)
+    frequency = if frequency == 0.0 {
+      min(1.0 / (count + 1.0), stated)
+    } else {
+      max(count / (count + 1.0), stated)
+    }
+
+    weight += weight / count
+    happened = frequency * weight
+  }
+
   Tally {
     lowest: pool.lowest,
     highest: pool.highest,
     count: pool.count,
-    happened,
-    missed,
-    frequency: frequency_of(happened, missed),
+    happened: Sum(happened),
+    missed: Sum(weight - happened),
+    frequency,
   }
+}
+
+// Returns the frequency that the pool's `own` cases predicted, which is their weighted mean.
+fn mean_prediction(pool: Pool, own: [Case]) -> Probability {
+  var happened = Sum(), missed = Sum()
+  for case in own {
+    // Weights become shares before they're multiplied, or they could underflow.
+    share = case.weight / pool.weight
+    happened.add(share * case.prediction)
+    missed.add(share * (1.0 - case.prediction))
+  }
+
+  // Rounding could otherwise take the mean of equal predictions off them.
+  frequency_of(happened, missed).clamp(pool.lowest, pool.highest)
 }
 
 spec fn pools_of(tallies: [Tally]) -> [Pool] { tallies.map(tally => tally.pool()) }

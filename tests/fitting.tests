@@ -16,18 +16,23 @@ test "the correction follows the reliability curve" {
 }
 
 test "a run of misses or hits isn't corrected to certainty" {
-  cases = repeated(0.1, 0, 3) + repeated(0.5, 1, 2) + repeated(0.9, 4, 4)
-  expect fitted_rows(cases) == [(0.1, 0.1, 0.25), (0.5, 0.5, 0.5), (0.9, 0.9, 0.8)]
-  expect fitted_rows([hit(0.9, 7.0)]) == [(0.9, 0.9, 0.5)]
+  timid = repeated(0.4, 0, 3) + repeated(0.5, 1, 2) + repeated(0.6, 4, 4)
+  expect fitted_rows(timid) == [(0.4, 0.4, 0.25), (0.5, 0.5, 0.5), (0.6, 0.6, 0.8)]
+  expect fitted_rows([hit(0.3, 7.0)]) == [(0.3, 0.3, 0.5)]
+
+  bold = repeated(0.1, 0, 3) + repeated(0.5, 1, 2) + repeated(0.9, 4, 4)
+  expect fitted_rows(bold) == [(0.1, 0.1, 0.1), (0.5, 0.5, 0.5), (0.9, 0.9, 0.9)]
+  expect fitted_rows([hit(0.9, 7.0)]) == [(0.9, 0.9, 0.9)]
 }
 
 test "a run gets one imaginary case of its average weight, however long it is" {
   count = each(1, 2, 50, 51, 999, 20_000)
   weight = each(1.0, 0.25, 8.0)
-  expect fitted_rows(rescaled(repeated(0.1, 0, count), weight))
-    == [(0.1, 0.1, 1.0 / F64(count + 1))]
-  expect fitted_rows(rescaled(repeated(0.9, count, count), weight))
-    == [(0.9, 0.9, F64(count) / F64(count + 1))]
+  (low, high) = each((0.1, 0.9), (0.5, 0.5))
+  expect fitted_rows(rescaled(repeated(low, 0, count), weight))
+    == [(low, low, min(1.0 / F64(count + 1), low))]
+  expect fitted_rows(rescaled(repeated(high, count, count), weight))
+    == [(high, high, max(F64(count) / F64(count + 1), high))]
 }
 
 test "a pool with both outcomes gets no imaginary case, however rare one of them is" {
@@ -36,7 +41,7 @@ test "a pool with both outcomes gets no imaginary case, however rare one of them
 }
 
 test "one lucky hit at the top joins the pool below" {
-  expect fitted_rows(repeated(0.8, 5, 6) + [hit(0.9)]) == [(0.8, 0.9, 0.75)]
+  expect fitted_rows(repeated(0.7, 5, 6) + [hit(0.75)]) == [(0.7, 0.75, 0.8125)]
 }
 
 test "the trial weighs the errors of the held-out cases alone" {

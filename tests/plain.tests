@@ -194,8 +194,16 @@ pub fn ranges(cases: [Case], options: Options) -> (List<Range>, List<Range>) {
 pub fn rows(fitting: [Case]) -> List<(F64, F64, F64)> {
   doubted = pools(fitting).map(pool => {
     if pool.any(case => case.happened != pool[0].happened) { return copy pool }
-    last = pool[pool.size - 1]
-    pool + [Case { ..last, happened: not last.happened, weight: weight(pool) / F64(pool.size) }]
+    n = F64(pool.size)
+    stated = mean(pool, case => case.prediction)
+    value = if pool[0].happened { max(n / (n + 1.0), stated) } else { min(1.0 / (n + 1.0), stated) }
+
+    // A hit and a miss stand in for the pool, with its ends, its new value and its new weight.
+    total = weight(pool) + weight(pool) / n
+    [
+      Case { ..pool[0], happened: true, weight: total * value },
+      Case { ..pool[pool.size - 1], happened: false, weight: total * (1.0 - value) },
+    ]
   })
 
   rising(doubted).map(pool => (pool[0].prediction, pool[pool.size - 1].prediction, frequency(pool)))

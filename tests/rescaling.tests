@@ -100,9 +100,10 @@ test "a pool that grows by one prediction at a time doesn't drift from its equal
 }
 
 test "a frequency that's 1 apart from rounding isn't corrected to certainty" {
-  cases = rescaled([hit(0.9, 1e16), miss(0.9), hit(0.5)], each(1.0, 0.1))
+  (stated, corrected) = each((0.6, 2.0 / 3.0), (0.9, 0.9))
+  cases = rescaled([hit(stated, 1e16), miss(stated), hit(0.5)], each(1.0, 0.1))
   rows = fit_correction(cases, Options { hold_out: :last(1) }).correction.rows
-  expect rows[0].corrected.is_near(2.0 / 3.0, last_digits)
+  expect rows[0].corrected.is_near(corrected, last_digits)
 }
 
 test "a frequency that equals a limit of its band is inside it" {
