@@ -2,7 +2,7 @@
 import calibration { Case, Options, Range, TestedCorrection, check, fit_correction }
 import random
 import ./plain
-import ./samples { repeated }
+import ./samples { repeated, with_runs }
 
 const last_digits = 1e-13
 
@@ -113,4 +113,12 @@ test "a correction with many rows, judged on thousands of cases, is the plain ve
   fitted = fit_correction(exact + cases, options)
   expect fitted.correction.rows.size == 95
   expect_plain_correction(fitted, exact + cases, options)
+}
+
+test "a correction with runs at its ends is the plain version's" (seed: Int) {
+  var rng = random.new(seed)
+  judging = any_cases(edit rng, 40)
+  cases = with_runs(seed) + judging
+  options = Options { ..any_options(edit rng), hold_out: :last(judging.size) }
+  expect_plain_correction(fit_correction(cases, options), cases, options)
 }

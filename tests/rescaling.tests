@@ -1,7 +1,7 @@
 // Only the ratios of weights count, though most weights and their sums are rounded.
 import calibration { Band, Case, Options, Range, Verdict, check, fit_correction, reliability_curve }
 import random
-import ./samples { Samples, any_factor, full_of_ties, hit, miss, repeated, rescaled }
+import ./samples { Samples, any_factor, full_of_ties, hit, miss, repeated, rescaled, with_runs }
 
 const last_digits = 1e-15
 
@@ -216,6 +216,39 @@ test "rescaling leaves the verdict as it was" (seed: Int) {
       expect verdict(cases, judging, factor) == verdict(cases, judging, 1.0)
     }
   }
+}
+
+fn expect_correction_kept(cases: [Case], factor: F64) {
+  options = Options { ..touchy, hold_out: :last(cases.size) }
+  before = fit_correction(cases + cases, options)
+  after = fit_correction(rescaled(cases + cases, factor), options)
+  expect after.trial.verdict == before.trial.verdict
+  expect after.correction.rows.map(row => (row.lowest, row.highest))
+    == before.correction.rows.map(row => (row.lowest, row.highest))
+
+  for at, row in after.correction.rows {
+    expect row.corrected.is_near(before.correction.rows[at].corrected, last_digits * row.corrected)
+  }
+}
+
+test "rescaling leaves the rows and the verdict as they were, with runs at the ends" (seed: Int) {
+  for factor in [any_factor(seed), 0.1, 5e-324, 1e287] {
+    expect_correction_kept(with_runs(seed), factor)
+  }
+}
+
+test "a run whose mean equals its neighbor's frequency shares its row, at any scale" {
+  low = [miss(0.05), miss(0.15)][..] + repeated(0.2, 1, 10)
+  high = repeated(0.8, 9, 10) + [hit(0.85), hit(0.95)]
+  cases = rescaled(low + high + [hit(0.5)], each(rounding_factors))
+  rows = fit_correction(cases, Options { hold_out: :last(1) }).correction.rows
+  expect rows.map(row => (F64(row.lowest), F64(row.highest))) == [(0.05, 0.2), (0.8, 0.95)]
+}
+
+test "a tiny weight times a tiny prediction isn't lost" {
+  factor = each(1e-280, 5e-324)
+  expect_correction_kept([miss(1e-200), miss(3e-200), hit(0.5), miss(0.5)], factor)
+  expect_correction_kept([miss(1e-50), hit(2e-50), miss(2e-50, 1e60)], factor)
 }
 
 test "predictions that are exactly right have no miscalibration" {
