@@ -203,6 +203,13 @@ test "a correction that exactly breaks even neither helps nor hurts" {
   expect verdict(repeated(0.018, 1, 500), judging, each(rounding_factors)) == :unclear
 }
 
+test "gains and losses that nearly cancel still tie with luck" {
+  // Luck nearly always gives these three hits, and so this very gain.
+  judging = [hit(0.9993, 3.0), hit(0.9996), hit(0.9998, 3.0)]
+  fitting = each(repeated(0.9995, 2, 2), repeated(0.9995, 1999, 2000))
+  expect verdict(fitting, judging, each(rounding_factors)) == :unclear
+}
+
 test "rescaling leaves the verdict as it was" (seed: Int) {
   cases = full_of_ties(seed)
   factor = any_factor(seed)
