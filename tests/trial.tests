@@ -1,6 +1,6 @@
 import calibration { Case, InvalidOptions, Options, Verdict, fit_correction }
 import random
-import ./samples { drawn, hit, miss, repeated, rescaled }
+import ./samples { any_factor, drawn, hit, miss, repeated, rescaled }
 
 fn verdict(fitting: [Case], judging: [Case]) -> Verdict {
   fit_correction(fitting + judging, Options { hold_out: :last(judging.size) }).trial.verdict
@@ -27,6 +27,29 @@ test "a gain that ties with luck's limit is unclear, in whatever order the cases
   rng.shuffle(edit judging)
   options = Options { hold_out: :last(10), significance: 0.1 }
   expect fit_correction(repeated(0.9, 6, 10) + judging, options).trial.verdict == :unclear
+}
+
+test "outcomes that luck nearly always gives settle nothing, however small the gain" (seed: Int) {
+  var rng = random.new(seed)
+  happened = rng.chance(0.5)
+  unit = [1e-5, 1e-7, 1e-9][rng.below(3)]
+
+  // These are distances from certainty. The correction takes the outer two to the middle one.
+  near = F64(rng.below(4))
+  middle = near + F64(1 + rng.below(4))
+  far = middle + F64(1 + rng.below(4))
+  cases = [near, middle, far].map(distance => Case {
+    prediction: if happened { 1.0 - distance * unit } else { distance * unit },
+    happened,
+  })
+
+  // With these weights, what the far cases gain is about what the near ones lose.
+  nudge = 1.0 + [0.0, 1e-13, -1e-13, 1e-11, -1e-11, 1e-9][rng.below(6)]
+  count = 1 + rng.below(20)
+  var judging = rescaled(List.filled(count, cases[0]), far * far - middle * middle)
+    + rescaled(List.filled(count, cases[2]), (middle * middle - near * near) * nudge)
+  rng.shuffle(edit judging)
+  expect verdict([cases[1]], rescaled(judging, any_factor(seed))) == :unclear
 }
 
 test "a few lucky cases settle nothing, however heavy they are" {
