@@ -68,4 +68,9 @@ pub fn p_value(real: F64, simulated: [F64]) -> F64 {
 
 // A simulated value often equals the real one, but was added up in another order. If rounding
 // could break such ties, it would turn chance into findings.
-pub fn exceeds(value: F64, other: F64) -> Bool { value - other > tie_tolerance * other.abs() }
+pub fn exceeds(value: F64, other: F64) -> Bool { exceeds_at_size(value, other, other.abs()) }
+
+// For sums whose terms can cancel. Their rounding goes by the `size` of the terms, signs ignored.
+pub fn exceeds_at_size(value: F64, other: F64, size: F64) -> Bool {
+  value - other > tie_tolerance * size
+}

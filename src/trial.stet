@@ -1,6 +1,6 @@
 // Judges whether a correction lowers the squared error by more than luck would.
 import ./cases { Case, are_valid }
-import ./chance { Simulation, exceeds }
+import ./chance { Simulation, exceeds_at_size }
 import ./correction { Correction }
 import ./rounding { Sum, are_equal, is_above, really_rises, sum_of }
 import ./scores { squared_error }
@@ -24,7 +24,7 @@ pub fn judge(correction: Correction, cases: [Case], simulation: Simulation) -> T
   claim result.agrees_with_its_errors()
 
   total = sum_of(cases, case => case.weight)
-  var before = Sum(), after = Sum(), gain = Sum(), stakes = List<Stake>()
+  var before = Sum(), after = Sum(), gain = Sum(), gain_size = 0.0, stakes = List<Stake>()
   for case in cases {
     share = case.weight / total
     stated = case.prediction
@@ -42,6 +42,7 @@ pub fn judge(correction: Correction, cases: [Case], simulation: Simulation) -> T
     }
 
     gain.add(stake.gain(case.happened))
+    gain_size += stake.gain(case.happened).abs()
     stakes.push(stake)
   }
 
@@ -51,9 +52,11 @@ pub fn judge(correction: Correction, cases: [Case], simulation: Simulation) -> T
   // With rare events, both of luck's limits can be on one side of zero, so passing one isn't
   // enough.
   (low, high) = limits_of_luck(stakes, simulation)
-  verdict: Verdict = if is_above(error_before, error_after) and exceeds(gain.value(), high) {
+  beats_luck = exceeds_at_size(gain.value(), high, gain_size)
+  trails_luck = exceeds_at_size(low, gain.value(), gain_size)
+  verdict: Verdict = if is_above(error_before, error_after) and beats_luck {
     :helps
-  } else if is_above(error_after, error_before) and exceeds(low, gain.value()) {
+  } else if is_above(error_after, error_before) and trails_luck {
     :hurts
   } else {
     :unclear

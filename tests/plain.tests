@@ -235,8 +235,14 @@ pub fn trial(judging: [Case], new: [F64], options: Options) -> Trial {
     before - after
   })
 
-  as_good = lucky_gains.count(lucky => lucky >= gain - 1e-7 * gain.abs())
-  as_bad = lucky_gains.count(lucky => lucky <= gain + 1e-7 * gain.abs())
+  var size = 0.0
+  for at, case in judging {
+    size += case.weight * (error(case.prediction, case) - error(new[at], case)).abs()
+  }
+
+  tie = 1e-7 * size / weight(judging)
+  as_good = lucky_gains.count(lucky => lucky >= gain - tie)
+  as_bad = lucky_gains.count(lucky => lucky <= gain + tie)
   verdict: Verdict = if gain > 1e-14 and as_good < rare_count(options) {
     :helps
   } else if gain < -1e-14 and as_bad < rare_count(options) {
