@@ -210,6 +210,29 @@ test "gains and losses that nearly cancel still tie with luck" {
   expect verdict(fitting, judging, each(rounding_factors)) == :unclear
 }
 
+test "a tie with luck doesn't rest on the last digit of a nearly certain correction" {
+  fitting = [
+    hit(0.999999999993),
+    hit(0.999999999999),
+    hit(0.999999999998, 2.0),
+    hit(0.999999999999, 3.0),
+    hit(1.0, 3.0),
+  ]
+
+  // These are corrected to 1 - 1.5e-12, where one miss gains what the other loses. So the gain is
+  // the one that luck gives, with no misses.
+  judging = [
+    miss(0.999999999997, 1.37e-12),
+    miss(0.999999999999, 4.11e-12),
+    hit(0.999999999993),
+    hit(0.999999999996),
+    hit(0.999999999998, 3.0),
+    hit(0.999999999995, 2.0),
+  ]
+
+  expect verdict(fitting, judging, each(rounding_factors)) == :unclear
+}
+
 test "rescaling leaves the verdict as it was" (seed: Int) {
   cases = full_of_ties(seed)
   factor = any_factor(seed)
