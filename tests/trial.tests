@@ -52,6 +52,23 @@ test "outcomes that luck nearly always gives settle nothing, however small the g
   expect verdict([cases[1]], rescaled(judging, any_factor(seed))) == :unclear
 }
 
+test "misses on each side of a nearly certain correction settle nothing" (seed: Int) {
+  var rng = random.new(seed)
+  unit = [1e-13, 1e-12, 1e-11][rng.below(3)]
+  middle = F64(3 + rng.below(5))
+  fitting = [hit(1.0 - (middle - 1.0) * unit), hit(1.0 - (middle + 1.0) * unit)]
+
+  // The misses cancel, apart from last digits. That leaves the hit's gain, which luck gives too.
+  judging = [
+    miss(1.0 - (middle - 2.0) * unit, unit),
+    miss(1.0 - (middle + 2.0) * unit, unit),
+    hit(1.0 - F64(rng.below(12)) * unit),
+  ]
+
+  factor = any_factor(seed)
+  expect verdict(rescaled(fitting, factor), rescaled(judging, factor)) == :unclear
+}
+
 test "a few lucky cases settle nothing, however heavy they are" {
   judging = repeated(0.9, 0, 2).map(case => Case { ..case, weight: 1000.0 })
   expect verdict(repeated(0.9, 6, 10), judging) == :unclear
