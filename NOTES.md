@@ -39,7 +39,7 @@
   held-out ones out, and it isn't fitted again afterward.
 - A simulated score, gain or piece of evidence ties with the real one if they're within about 1e-7
   of their size, and a tie is put down to chance. A gain's size is the sum of what each case gained
-  or lost, with signs ignored.
+  or lost, with signs ignored. Two gains also tie if the errors that they leave count as equal.
 - A range never crosses one half. Predictions of exactly one half that are off are underconfident,
   whichever way they're off.
 - Ranges are made of pieces of pools, which are cut at one half and where predictions pass the

@@ -49,11 +49,17 @@ pub fn judge(correction: Correction, cases: [Case], simulation: Simulation) -> T
   error_before = before.value()
   error_after = after.value()
 
+  (low, high) = limits_of_luck(stakes, simulation)
+
+  // Near 1, a correction's last digit can move the gain by more than a tie allows for. So the error
+  // also has to differ from the one that luck would leave.
+  beats_luck =
+    exceeds_at_size(gain.value(), high, gain_size) and is_above(error_before - high, error_after)
+  trails_luck =
+    exceeds_at_size(low, gain.value(), gain_size) and is_above(error_after, error_before - low)
+
   // With rare events, both of luck's limits can be on one side of zero, so passing one isn't
   // enough.
-  (low, high) = limits_of_luck(stakes, simulation)
-  beats_luck = exceeds_at_size(gain.value(), high, gain_size)
-  trails_luck = exceeds_at_size(low, gain.value(), gain_size)
   verdict: Verdict = if is_above(error_before, error_after) and beats_luck {
     :helps
   } else if is_above(error_after, error_before) and trails_luck {
