@@ -1,23 +1,7 @@
 # Notes
 
 ## Open questions about the spec
-- **What does a weight mean?** Here it says how much one event matters, and not how many times it
-  occurred. A heavy case moves the curve more, but is still one draw of chance. So it can hide a
-  fault in its pool: 40 hits in 100 at 0.7 are an overconfident range, but not beside one miss of
-  weight 1,000 at 0.71. The ranges could also be sought with the weights left out.
-- **Should the ranges look across pools, and at faults that the curve doesn't show?** Here they do
-  neither. Of 200 drawn sets of 2,000 mildly overconfident cases, 165 had a p-value of at most 0.05,
-  but only 79 had an overconfident range. And 25 hits in 50 at 0.801 go unreported beside 8,060 in
-  10,000 at 0.8, since their pool's frequency is 0.804. Searching every stretch of predictions could
-  find both, but would take longer, and ask for stronger evidence everywhere else.
-- **May a weight be zero?** Here it's refused. A pool of such cases would have no frequency, and
-  dropping them would leave cases that belong to no pool.
-- **Overconfident compared with what?** Here it means closer to certainty than the outcomes justify:
-  too high above one half, or too low below it. For rare events, some people measure from the base
-  rate instead. Ranges that are wrong the other way are returned too, as underconfident.
-- **Does the limit for equal numbers apply when every weight is 1?** Here it does, or rescaling
-  could change a finding. So a prediction of 0.7000000000000001 is exactly right if 7 of 10
-  happened, and from about ten million cases, two different frequencies can count as equal.
+None.
 
 ## Rules that must always hold
 1. Every case belongs to exactly one pool, and equal predictions always share a pool.
@@ -35,6 +19,14 @@
    stated on average, both weighted, apart from rounding.
 
 ## Other rules that a user would notice
+- A weight says how much one event matters, and not how many times it occurred. The ranges use the
+  weights, even though a very heavy case can hide a fault in its pool.
+- The ranges follow the curve, and don't search every stretch of predictions.
+- A weight of zero is refused. A pool of such cases would have no frequency, and dropping them would
+  leave cases that belong to no pool.
+- Overconfidence is measured from one half, and not from the base rate.
+- The limit for equal numbers also applies when every weight is 1, or rescaling could change a
+  finding.
 - The curve, the scores, the bands and the ranges use all the cases. Only the correction leaves the
   held-out ones out, and it isn't fitted again afterward.
 - A simulated score, gain or piece of evidence ties with the real one if they're within about 1e-7

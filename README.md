@@ -50,10 +50,15 @@ demo/main.stet is a longer example, which prints a whole report.
 | `fitted.correction` | A table of `rows`, and `apply(prediction)`, which follows a straight line between rows and stays flat beyond them. To keep it, save the rows, and restore them with `Correction.from_rows`. |
 | `fitted.trial` | The error on the held-out cases before and after that table, and a `verdict` of `:helps`, `:unclear` or `:hurts`. `fitted.is_held_out` says which cases those were. |
 
-**No ranges doesn't mean that the predictions are calibrated.** A slight fault that's spread over
-the whole scale often shows only in `miscalibration_p_value`. A small group of bad predictions can
-also be missed, if many others at nearly the same prediction make the curve look right there, or if
-it shares a pool with a far heavier case.
+**No ranges doesn't mean that the predictions are calibrated.**
+- A slight fault that's spread over the whole scale often shows only in `miscalibration_p_value`.
+- The ranges follow the curve, and don't search every stretch of predictions. So 25 hits in 50 at
+  0.801 go unreported beside 8,060 in 10,000 at 0.8, where the curve looks right.
+- The ranges use the weights, so a very heavy case can hide a fault in its pool. 40 hits in 100 at
+  0.7 are an overconfident range, but not beside one miss of weight 1,000 at 0.71.
+
+Overconfidence is measured from one half, and not from the base rate, even for rare events. So 20%
+for events that happen 5% of the time is listed as underconfident.
 
 `reliability_curve(cases)`, `decompose(cases)` and `fit_correction(cases, options)` return just
 `curve`, `scores` and `fitted`. On a million cases and four cores, each takes under half a second,
@@ -61,8 +66,9 @@ and `check` takes about 10 seconds and 110 MB (bench/main.stet). Its time is in 
 times rounds.
 
 Predictions are from 0 to 1, and weights are above 0 and at most 1e290. A bad case makes the call
-fail with its position. A weight says how much one event matters, so enter ten events as ten cases.
-All that's said about chance assumes that the events are independent.
+fail with its position. That includes a weight of zero, so leave such a case out. A weight says how
+much one event matters, so enter ten events as ten cases. A heavy case moves the curve more, but is
+still one draw of chance. All that's said about chance assumes that the events are independent.
 
 ## How the correction is fitted
 Each pool of the fitting cases becomes a row, which is corrected to the pool's frequency. But a few
@@ -85,6 +91,10 @@ in its pool, stays at 0.99. Predictions of exactly 0 that all missed, alone in t
 **Two numbers count as equal if they differ by at most 1e-14 of the larger.** That goes for
 frequencies, the limits of bands, a prediction beside a frequency, and the trial's two errors. So
 1e-20 and 2e-20 stay apart, and so do 1 - 1e-13 and 1 - 2e-13, but 1 - 1e-15 counts as 1.
+
+The limit also applies when every weight is 1. So a prediction of 0.7000000000000001 is exactly
+right if 7 of 10 happened, and from about ten million cases, two different frequencies can count as
+equal.
 
 Neighboring pools with equal frequencies are one pool, in the curve and in the correction. A limit
 that equals its band's frequency is moved out to it, so `low <= frequency <= high` says whether a
