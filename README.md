@@ -122,8 +122,8 @@ These hold, with rounding, for every call that returns. `check`'s `fitted` is pr
   are enough rounds, and the hold-out leaves a case on each side. The defaults suit any two or more
   cases. Which reason a refusal gives is only tested.
 - **No panics.** `reliability_curve`, `decompose` and `fit_correction` can't panic, except at one
-  run-time check that each frequency is from 0 to 1, or by running out of memory. Nor can a
-  correction's `apply`. For `check`, that's only tested.
+  run-time check that each frequency, or mean prediction, is from 0 to 1, or by running out of
+  memory. Nor can a correction's `apply`. For `check`, that's only tested.
 - **The pools.** Every case is in exactly one pool, equal predictions share a pool, and each pool
   counts just its own cases. Each pool's frequency is above the one before, by more than counts as
   equal.
