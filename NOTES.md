@@ -9,12 +9,15 @@ None.
 3. The squared error is miscalibration, minus discrimination, plus uncertainty, and none of them is
    negative.
 4. The correction never reverses the order of two predictions, or leaves the range from 0 to 1.
-5. Cases used to judge a correction never help to fit it.
+5. Cases used to judge a correction never help to fit it. In folds, every case is in exactly one
+   fold, with its whole group, and never helps to fit the table that it judges.
 6. Honest predictions are called overconfident no more often than the significance level allows, and
-   the same goes for being told that a correction helps.
+   the same goes for being told that a correction helps. In folds, that holds for independent events
+   however they're labeled.
 7. Multiplying every weight by the same number leaves the pools, the ranges, the verdict and the
    points outside their bands as they were, within the limit that README.md gives. The pools are
-   both the curve's and the correction's.
+   both the curve's and the correction's. In folds, it leaves the folds, every table's pools and the
+   verdict as they were.
 8. Each fitted row's corrected value lies between how often its fitting cases happened and what they
    stated on average, both weighted, apart from rounding.
 
@@ -27,8 +30,8 @@ None.
 - Overconfidence is measured from one half, and not from the base rate.
 - The limit for equal numbers also applies when every weight is 1, or rescaling could change a
   finding.
-- The curve, the scores, the bands and the ranges use all the cases. Only the correction leaves the
-  held-out ones out, and it isn't fitted again afterward.
+- In a report, the curve, the scores, the bands and the ranges use all the cases. Only the
+  correction leaves the held-out ones out, and it isn't fitted again afterward.
 - A simulated score, gain or piece of evidence ties with the real one if they're within about 1e-7
   of their size, and a tie is put down to chance. A gain's size is the sum of what each case gained
   or lost, with signs ignored. Two gains also tie if the errors that they leave count as equal.
@@ -46,3 +49,17 @@ None.
 - Rounds that fall short of 2 / significance - 1 only by rounding are enough, as 160 are for a
   significance of 2 / 161. In the same way, 0.58 with 99 rounds puts a band's limits at the 29th
   value from each end, and not the 28th.
+- Cases with the same label are one group, wherever they are in the list. Without labels, each case
+  is its own group. Whole groups are dealt into folds, whose numbers of groups differ by at most
+  one, and earlier folds take the extra ones. In order, groups are dealt by their first case. At
+  random, any dealing of those sizes is as likely as another.
+- Predictions, outcomes, weights and the labels' own values have no say in the dealing.
+- In folds, `helps` needs the error to fall, the total gain to beat luck, and the groups to agree.
+  They agree if, were each group's gain as likely to have had the other sign, a total this high
+  would come at most half as often as the significance. `hurts` is the mirror image.
+- If there are at most rounds + 1 ways to give signs to the groups' gains, all of them are tried, so
+  the seed can't make a handful of groups agree. Otherwise each round draws one.
+- The final table is fitted to all the cases, and has no trial of its own.
+- A call in folds gives the first of these reasons that applies: bad cases, the significance, the
+  rounds, labels that don't number one per case, fewer than two folds, and more folds than groups.
+  An empty list of labels isn't the same as no labels.
