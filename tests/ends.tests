@@ -54,6 +54,24 @@ test "a run is joined at its new value, and weighs one average case more" {
   expect_rows(fitted_to(cases).rows, [(0.1, 0.2, 7.0 / 120.0)])
 }
 
+test "a run of over fifty misses is joined at that weight too" {
+  cases = repeated(0.1, 0, 99) + repeated(0.2, 1, 200)
+  expect_rows(fitted_to(cases).rows, [(0.1, 0.2, 1.0 / 150.0)])
+}
+
+test "so is a longer run of either outcome, whatever its cases weigh" {
+  count = each(51, 999, 20_000)
+  weight = each(1.0, 0.25, 8.0)
+
+  // The run goes in as one upset in count + 1, beside a pool that has one in twice as many.
+  beside = 2 * (count + 1)
+  upsets = 2.0 / F64(count + 1 + beside)
+  low = repeated(0.1, 0, count) + repeated(0.2, 1, beside)
+  expect_rows(fitted_to(rescaled(low, weight)).rows, [(0.1, 0.2, upsets)])
+  high = repeated(0.8, beside - 1, beside) + repeated(0.9, count, count)
+  expect_rows(fitted_to(rescaled(high, weight)).rows, [(0.8, 0.9, 1.0 - upsets)])
+}
+
 test "a hit that was stated above the pool below keeps its own row" {
   cases = repeated(0.8, 5, 6) + [hit(0.9)]
   expect_rows(fitted_to(cases).rows, [(0.8, 0.8, 5.0 / 6.0), (0.9, 0.9, 0.9)])
