@@ -11,12 +11,19 @@ import ./rounding { is_above, round_down }
 // Far more than rounding puts between two equal sums, and far less than chance does.
 const tie_tolerance = 1e-7
 
-pub type Purpose = hold_out | trial | honest_outcomes
+// The jobs that draw numbers. Each has streams of its own, which are `step` apart. Changing a row
+// would change the answers that a seed gives.
+pub table Purpose | first_stream: Int | step: Int {
+  hold_out        | 1                 | 3
+  trial           | 2                 | 3
+  honest_outcomes | 3                 | 3
+  dealing         | -1                | -2
+}
 
 // Returns the generator for one round of one job. Stream 0 isn't used, since it's the same as
 // `random.new(seed)`, from which a caller may have made the outcomes themselves.
 pub fn generator(seed: Int, purpose: Purpose, round: Size) -> random.Rng {
-  random.stream(seed, 1 + Int(purpose) + Purpose.all.size * round)
+  random.stream(seed, purpose.first_stream + purpose.step * round)
 }
 
 // Options that have been found to give enough rounds for their significance.

@@ -19,6 +19,9 @@ pub data Options {
   seed: Int = 0,
 }
 
+// How groups of cases are dealt into folds. In order, fold 0 takes the groups that start first.
+pub type Dealing = at_random | in_order
+
 pub type InvalidOptions = bad_hold_out | bad_significance | too_few_rounds
 
 InvalidOptions is Shown {

@@ -42,3 +42,10 @@ test "no two rounds, jobs or seeds share a generator, and none is the caller's o
 
   expect first_draws.size == count
 }
+
+test "a job keeps its generators when others are added, so that a seed keeps its report" {
+  (purpose, first_stream) = each((Purpose.hold_out, 1), (:trial, 2), (:honest_outcomes, 3))
+  round = each(0, 1, 998)
+  var rng = generator(7, purpose, round), stream = random.stream(7, first_stream + 3 * round)
+  expect rng.next() == stream.next()
+}
