@@ -18,20 +18,28 @@ fn Stake.gain(self, happened: Bool) -> F64 {
   if happened { @gain_if_happened } else { @gain_otherwise }
 }
 
-pub fn judge(correction: Correction, cases: [Case], simulation: Simulation) -> Trial {
-  proved require are_valid(cases)
-  claim result.count == cases.size
-  claim result.agrees_with_its_errors()
+// What correcting some cases did to their weighted mean error.
+pub type Effect {
+  pub readonly error_before: F64,
+  pub readonly error_after: F64,
+  gain: F64,
+  // The sum of what each case gained or lost, with signs ignored.
+  gain_size: F64,
+  stakes: List<Stake>,
+}
+
+// `looked_up` has each case's prediction as a table corrects it.
+pub fn measure(cases: [Case], looked_up: [F64]) -> Effect {
+  require looked_up.size == cases.size
 
   total = sum_of(cases, case => case.weight)
   var before = Sum(), after = Sum(), gain = Sum(), gain_size = 0.0, stakes = List<Stake>()
-  for case in cases {
+  for at, case in cases {
     share = case.weight / total
     stated = case.prediction
-    looked_up = correction.look_up(stated)
 
     // Near 1, a change in a prediction's last digit is a far larger share of its error.
-    corrected = if are_equal(looked_up, stated) { stated } else { looked_up }
+    corrected = if are_equal(looked_up[at], stated) { stated } else { looked_up[at] }
     before.add(share * squared_error(stated, case.happened))
     after.add(share * squared_error(corrected, case.happened))
 
@@ -46,29 +54,48 @@ pub fn judge(correction: Correction, cases: [Case], simulation: Simulation) -> T
     stakes.push(stake)
   }
 
-  error_before = before.value()
-  error_after = after.value()
+  Effect {
+    error_before: before.value(),
+    error_after: after.value(),
+    gain: gain.value(),
+    gain_size,
+    stakes,
+  }
+}
 
-  (low, high) = limits_of_luck(stakes, simulation)
-
+// Luck explains any gain from `low` to `high`.
+fn Effect.verdict(self, low: F64, high: F64) -> Verdict {
   // Near 1, a correction's last digit can move the gain by more than a tie allows for. So the error
   // also has to differ from the one that luck would leave.
   beats_luck =
-    exceeds_at_size(gain.value(), high, gain_size) and is_above(error_before - high, error_after)
+    exceeds_at_size(@gain, high, @gain_size) and is_above(@error_before - high, @error_after)
   trails_luck =
-    exceeds_at_size(low, gain.value(), gain_size) and is_above(error_after, error_before - low)
+    exceeds_at_size(low, @gain, @gain_size) and is_above(@error_after, @error_before - low)
 
   // With rare events, both of luck's limits can be on one side of zero, so passing one isn't
   // enough.
-  verdict: Verdict = if is_above(error_before, error_after) and beats_luck {
+  if is_above(@error_before, @error_after) and beats_luck {
     :helps
-  } else if is_above(error_after, error_before) and trails_luck {
+  } else if is_above(@error_after, @error_before) and trails_luck {
     :hurts
   } else {
     :unclear
   }
+}
 
-  Trial { count: cases.size, error_before, error_after, verdict }
+pub fn judge(correction: Correction, cases: [Case], simulation: Simulation) -> Trial {
+  proved require are_valid(cases)
+  claim result.count == cases.size
+  claim result.agrees_with_its_errors()
+
+  effect = measure(cases, cases.map(case => correction.look_up(case.prediction)))
+  (low, high) = limits_of_luck(effect.stakes, simulation)
+  Trial {
+    count: cases.size,
+    error_before: effect.error_before,
+    error_after: effect.error_after,
+    verdict: effect.verdict(low, high),
+  }
 }
 
 // Two predictions are equally good if the true chance is halfway between them. So outcomes that are
