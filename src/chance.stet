@@ -18,6 +18,7 @@ pub table Purpose | first_stream: Int | step: Int {
   trial           | 2                 | 3
   honest_outcomes | 3                 | 3
   dealing         | -1                | -2
+  signs           | -2                | -2
 }
 
 // Returns the generator for one round of one job. Stream 0 isn't used, since it's the same as
@@ -30,9 +31,10 @@ pub fn generator(seed: Int, purpose: Purpose, round: Size) -> random.Rng {
 pub type Simulation {
   seed: Int,
   rounds: Size,
+  significance: F64,
   // The rank, from either end, of the simulated values that serve as limits.
   tail: Size,
-} where 1 <= tail <= rounds
+} where 1 <= tail <= rounds and 0.0 < significance < 1.0
 
 pub fn Simulation.new(options: Options) -> Simulation fails InvalidOptions {
   claim succeeds == options.can_simulate()
@@ -43,7 +45,12 @@ pub fn Simulation.new(options: Options) -> Simulation fails InvalidOptions {
   // No value could then be rare enough to count, and that would look like a clean result.
   if is_above(2.0, rare_rounds) { fail :too_few_rounds }
   tail = max(round_down(rare_rounds / 2.0), 1)
-  Simulation { seed: options.seed, rounds: options.rounds, tail }
+  Simulation {
+    seed: options.seed,
+    rounds: options.rounds,
+    significance: options.significance,
+    tail,
+  }
 }
 
 // Returns the result of each round. They run on all cores, and don't depend on how many there are.
@@ -65,6 +72,40 @@ pub fn Simulation.limits(self, simulated: [F64]) -> (F64, F64) {
 
   ascending = simulated.sorted()
   (ascending[@tail - 1], ascending[@rounds - @tail])
+}
+
+// Returns such limits for a total, if each of its terms were as likely to have had the other sign.
+pub fn Simulation.limits_of_signs(self, terms: [F64]) -> (F64, F64) {
+  // Five terms all agree one time in 32, but drawn signs could make that look as rare as one in 40.
+  // So every choice of signs is tried, if that takes no more rounds.
+  if 2.checked_pow(terms.size) is some(choices) and choices <= @rounds + 1 {
+    ascending = signed_totals(terms).sorted()
+
+    // The real total is among these, so it's beyond a limit only if it's one of the rare ones.
+    rare = round_down(@significance * F64(ascending.size) / 2.0)
+    return (ascending[rare], ascending[ascending.size - 1 - rare])
+  }
+
+  totals = @run(:signs, (edit rng) => {
+    var total = 0.0
+    for term in terms {
+      total += if rng.chance(0.5) { term } else { -term }
+    }
+
+    total
+  })
+
+  @limits(totals)
+}
+
+// Returns the total for every choice of the terms' signs.
+fn signed_totals(terms: [F64]) -> List<F64> {
+  var totals: List<F64> = [0.0]
+  for term in terms {
+    totals = totals.map(total => total + term) + totals.map(total => total - term)
+  }
+
+  totals
 }
 
 // Returns the share of values that are at least as large as the real one. That counts as one of
