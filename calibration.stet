@@ -5,7 +5,9 @@ pub module
 import ./src/bands
 import ./src/cases as input
 import ./src/correction as correcting
+import ./src/dealing
 import ./src/fitting
+import ./src/folds
 import ./src/options as choices
 import ./src/pools as pooling
 import ./src/ranges
@@ -32,6 +34,12 @@ pub type Range = ranges.Range
 pub type Options = choices.Options
 pub type HoldOut = choices.HoldOut
 pub type InvalidOptions = choices.InvalidOptions
+pub type FoldedCorrection = folds.FoldedCorrection
+pub type Fold = folds.Fold
+pub type FoldedCase = folds.FoldedCase
+pub type FoldOptions = choices.FoldOptions
+pub type Dealing = choices.Dealing
+pub type InvalidFolds = dealing.InvalidFolds
 
 // Returns all that the package can say about these cases. Most of its time goes to simulation, so
 // if you need just the curve, the scores or the correction, call the function for that.
@@ -104,4 +112,15 @@ pub fn fit_correction(cases: [Case], options: Options = Options {}) -> TestedCor
 
   input.validate(cases)
   fitting.fit_and_judge(cases, options)
+}
+
+// Deals the cases into folds, and has each fold judge a correction that's fitted to the others.
+// `labels` has a number for each case, and cases with the same one are kept together.
+pub fn fit_in_folds(
+  cases: [Case],
+  options: FoldOptions = FoldOptions {},
+  labels: [Int]? = none,
+) -> FoldedCorrection fails InvalidCases | InvalidOptions | InvalidFolds {
+  input.validate(cases)
+  folds.fit_and_judge(cases, options, labels)
 }

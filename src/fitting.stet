@@ -57,7 +57,7 @@ fn choose_held_out(total: Size, options: Options) -> List<Bool> fails InvalidOpt
   is_held_out
 }
 
-fn select(cases: [Case], is_held_out: [Bool], wanted: Bool) -> List<Case> {
+pub fn select(cases: [Case], is_held_out: [Bool], wanted: Bool) -> List<Case> {
   require is_held_out.size == cases.size
   claim identical(result, side(cases, is_held_out, wanted, cases.size))
   claim result.size == is_held_out.count(is_held => is_held == wanted)
@@ -71,7 +71,7 @@ fn select(cases: [Case], is_held_out: [Bool], wanted: Bool) -> List<Case> {
   selected
 }
 
-fn fit(cases: [Case]) -> Correction {
+pub fn fit(cases: [Case]) -> Correction {
   proved require cases.size > 0 and input.are_valid(cases)
 
   sorted = input.in_prediction_order(cases)

@@ -22,6 +22,19 @@ pub data Options {
 // How groups of cases are dealt into folds. In order, fold 0 takes the groups that start first.
 pub type Dealing = at_random | in_order
 
+// The choices for judging in folds. The last three are as in `Options`.
+pub data FoldOptions {
+  folds: Int = 5,
+  dealing: Dealing = :at_random,
+  significance: F64 = Options {}.significance,
+  rounds: Size = Options {}.rounds,
+  seed: Int = Options {}.seed,
+}
+
+internal fn FoldOptions.for_simulation(self) -> Options {
+  Options { significance: @significance, rounds: @rounds, seed: @seed }
+}
+
 pub type InvalidOptions = bad_hold_out | bad_significance | too_few_rounds
 
 InvalidOptions is Shown {

@@ -2,6 +2,7 @@
 import ./cases { Case, are_valid }
 import ./chance { Simulation, exceeds_at_size }
 import ./correction { Correction }
+import ./dealing { Groups }
 import ./rounding { Sum, are_equal, is_above, really_rises, sum_of }
 import ./scores { squared_error }
 
@@ -64,7 +65,7 @@ pub fn measure(cases: [Case], looked_up: [F64]) -> Effect {
 }
 
 // Luck explains any gain from `low` to `high`.
-fn Effect.verdict(self, low: F64, high: F64) -> Verdict {
+fn Effect.trial(self, low: F64, high: F64) -> Trial {
   // Near 1, a correction's last digit can move the gain by more than a tie allows for. So the error
   // also has to differ from the one that luck would leave.
   beats_luck =
@@ -74,13 +75,15 @@ fn Effect.verdict(self, low: F64, high: F64) -> Verdict {
 
   // With rare events, both of luck's limits can be on one side of zero, so passing one isn't
   // enough.
-  if is_above(@error_before, @error_after) and beats_luck {
+  verdict: Verdict = if is_above(@error_before, @error_after) and beats_luck {
     :helps
   } else if is_above(@error_after, @error_before) and trails_luck {
     :hurts
   } else {
     :unclear
   }
+
+  Trial { count: @stakes.size, error_before: @error_before, error_after: @error_after, verdict }
 }
 
 pub fn judge(correction: Correction, cases: [Case], simulation: Simulation) -> Trial {
@@ -90,12 +93,25 @@ pub fn judge(correction: Correction, cases: [Case], simulation: Simulation) -> T
 
   effect = measure(cases, cases.map(case => correction.look_up(case.prediction)))
   (low, high) = limits_of_luck(effect.stakes, simulation)
-  Trial {
-    count: cases.size,
-    error_before: effect.error_before,
-    error_after: effect.error_after,
-    verdict: effect.verdict(low, high),
+  effect.trial(low, high)
+}
+
+// The cases of a group may have had their luck in common, so the groups have to agree as well.
+pub fn judge_in_groups(
+  cases: [Case],
+  looked_up: [F64],
+  groups: Groups,
+  simulation: Simulation,
+) -> Trial {
+  effect = measure(cases, looked_up)
+  var group_gains = List.filled(groups.count, 0.0)
+  for at, case in cases {
+    group_gains[groups.of_case[at]] += effect.stakes[at].gain(case.happened)
   }
+
+  (lucky_low, lucky_high) = limits_of_luck(effect.stakes, simulation)
+  (signed_low, signed_high) = simulation.limits_of_signs(group_gains)
+  effect.trial(min(lucky_low, signed_low), max(lucky_high, signed_high))
 }
 
 // Two predictions are equally good if the true chance is halfway between them. So outcomes that are

@@ -1,5 +1,4 @@
-import calibration { InvalidCases, InvalidOptions, InvalidRows, NotAProbability }
-import ../src/dealing { InvalidFolds }
+import calibration { InvalidCases, InvalidFolds, InvalidOptions, InvalidRows, NotAProbability }
 
 test "a refusal says what is wrong, and where" {
   expect "{InvalidCases.empty}" == "there are no cases"
