@@ -1,5 +1,8 @@
 // Compares the package with its plain version, number for number.
-import calibration { Case, Options, Range, TestedCorrection, check, fit_correction }
+import calibration {
+  Case, Correction, Dealing, FoldOptions, Options, Range, TestedCorrection, Verdict, check,
+  fit_correction, fit_in_folds,
+}
 import random
 import ./plain
 import ./samples { repeated, with_runs }
@@ -45,6 +48,15 @@ fn expect_ranges(found: [Range], expected: [Range]) {
   }
 }
 
+fn expect_plain_table(correction: Correction, rows: [(F64, F64, F64)], cases: [Case]) {
+  expect correction.rows.map(row => (F64(row.lowest), F64(row.highest)))
+    == rows.map(row => (row.0, row.1))
+
+  for prediction in [0.0, 1.0][..] + cases.map(case => case.prediction) {
+    expect correction.apply(prediction).is_near(plain.corrected(rows, prediction), last_digits)
+  }
+}
+
 fn expect_plain_correction(fitted: TestedCorrection, cases: [Case], options: Options) {
   var fitting = List<Case>(), judging = List<Case>()
   for at, case in cases {
@@ -52,13 +64,7 @@ fn expect_plain_correction(fitted: TestedCorrection, cases: [Case], options: Opt
   }
 
   rows = plain.rows(fitting)
-  expect fitted.correction.rows.map(row => (F64(row.lowest), F64(row.highest)))
-    == rows.map(row => (row.0, row.1))
-
-  for prediction in [0.0, 1.0][..] + cases.map(case => case.prediction) {
-    expect fitted.correction.apply(prediction)
-      .is_near(plain.corrected(rows, prediction), last_digits)
-  }
+  expect_plain_table(fitted.correction, rows, cases)
 
   trial = plain.trial(judging, judging.map(case => plain.corrected(rows, case.prediction)), options)
   expect fitted.trial.count == trial.count and fitted.trial.verdict == trial.verdict
@@ -121,4 +127,72 @@ test "a correction with runs at its ends is the plain version's" (seed: Int) {
   cases = with_runs(seed) + judging
   options = Options { ..any_options(edit rng), hold_out: :last(judging.size) }
   expect_plain_correction(fit_correction(cases, options), cases, options)
+}
+
+// Returns labels for two or more groups, which are scattered through the list.
+fn any_labels(edit rng: random.Rng, count: Size) -> List<Int> {
+  names = [2, 4, 6, 9, 30, 1_000_000][rng.below(6)]
+  var labels = List.filled_by(count, at => 17 * (if at < 2 { at } else { rng.below(names) }) - 40)
+  rng.shuffle(edit labels)
+  labels
+}
+
+// Returns the verdict, and what it would have been if the groups hadn't had to agree.
+fn expect_plain_folds(seed: Int, count: Size) -> (Verdict, Verdict) {
+  var rng = random.new(seed)
+  cases = any_cases(edit rng, count)
+  options = any_options(edit rng)
+  labels = any_labels(edit rng, count)
+  fold_options = FoldOptions {
+    folds: rng.between(2, min(plain.groups(labels).size, 7)),
+    dealing: Dealing.all[rng.below(2)],
+    significance: options.significance,
+    rounds: options.rounds,
+    seed: options.seed,
+  }
+
+  folded = fit_in_folds(cases, fold_options, labels)
+  fold_of_case = plain.folds(labels, fold_options)
+  expect folded.cases.map(case => case.fold) == fold_of_case
+  expect folded.folds.size == fold_options.folds
+
+  var corrected = List.filled(count, F64.nan())
+  positions = List.filled_by(count, at => at)
+  for number, fold in folded.folds {
+    own = positions.filter(at => fold_of_case[at] == number)
+    rows = plain.rows(positions.filter(at => fold_of_case[at] != number).map(at => cases[at]))
+    expect_plain_table(fold.correction, rows, cases)
+    for at in own {
+      corrected[at] = plain.corrected(rows, cases[at].prediction)
+      expect folded.cases[at].corrected == fold.correction.apply(cases[at].prediction)
+    }
+
+    (before, after) = plain.errors(own.map(at => cases[at]), own.map(at => corrected[at]))
+    expect fold.count == own.size
+    expect fold.error_before.is_near(before, last_digits)
+    expect fold.error_after.is_near(after, last_digits)
+  }
+
+  expect_plain_table(folded.final_correction, plain.rows(cases), cases)
+  trial = plain.trial_in_groups(cases, corrected, labels, options)
+  expect folded.trial.count == trial.count and folded.trial.verdict == trial.verdict
+  expect folded.trial.error_before.is_near(trial.error_before, last_digits)
+  expect folded.trial.error_after.is_near(trial.error_after, last_digits)
+  (trial.verdict, plain.trial(cases, corrected, options).verdict)
+}
+
+test "a correction in folds is the plain version's" (seed: Int, count: Few) {
+  _ = expect_plain_folds(seed, count)
+}
+
+test "that holds for each verdict, and where only the groups keep it unclear" {
+  set_time_limit(120s)
+  var met = Set<(Verdict, Verdict)>()
+  for seed in 0..400 { met.add(expect_plain_folds(seed, 2 + seed / 3)) }
+  expect met.size == 5
+}
+
+test "that holds for folds of thousands of cases" {
+  set_time_limit(120s)
+  for seed in 0..12 { _ = expect_plain_folds(seed, 2000) }
 }

@@ -3,7 +3,7 @@
 //
 // It's for whole weights, and for predictions and significances in thousandths, where ties are
 // exact.
-import calibration { Case, Options, Range, Trial, Verdict }
+import calibration { Case, FoldOptions, Options, Range, Trial, Verdict }
 import ../src/chance { generator }
 
 fn weight(cases: [Case]) -> F64 { cases.sum(case => case.weight) }
@@ -255,8 +255,71 @@ pub fn trial(judging: [Case], new: [F64], options: Options) -> Trial {
 }
 
 // Returns the mean error of the cases' own predictions, and that of the new ones.
-fn errors(cases: [Case], new: [F64]) -> (F64, F64) {
+pub fn errors(cases: [Case], new: [F64]) -> (F64, F64) {
   var after = 0.0
   for at, case in cases { after += case.weight * error(new[at], case) }
   (mean(cases, case => error(case.prediction, case)), after / weight(cases))
+}
+
+// Returns the positions of each group's cases. Groups are in the order of their first cases.
+pub fn groups(labels: [Int]) -> List<List<Int>> {
+  positions = List.filled_by(labels.size, at => at)
+  positions
+    .filter(at => not labels[..at].has(labels[at]))
+    .map(first => positions.filter(at => labels[at] == labels[first]))
+}
+
+// Returns the fold of each case.
+pub fn folds(labels: [Int], options: FoldOptions) -> List<Int> {
+  members = groups(labels)
+
+  // Going round the folds gives the earlier ones the extra groups.
+  var seats = List.filled_by(members.size, at => at % options.folds).sorted()
+  var rng = generator(options.seed, :dealing, 0), fold_of_case = List.filled(labels.size, -1)
+  if options.dealing == :at_random { rng.shuffle(edit seats) }
+  for number, group in members {
+    for at in group { fold_of_case[at] = seats[number] }
+  }
+
+  fold_of_case
+}
+
+// Returns the trial, whose verdict stands only if the groups agree with it.
+pub fn trial_in_groups(cases: [Case], new: [F64], labels: [Int], options: Options) -> Trial {
+  alone = trial(cases, new, options)
+  toward_verdict = if alone.verdict == :hurts { -1.0 } else { 1.0 }
+  gains = List.filled_by(cases.size, at => {
+    case = cases[at]
+    toward_verdict * case.weight * (error(case.prediction, case) - error(new[at], case))
+  })
+
+  // Other signs do as well if the groups that they turn around had gained nothing between them.
+  group_gains = groups(labels).map(group => group.sum(at => gains[at]))
+  tie = 1e-7 * gains.sum(gain => gain.abs())
+  others = other_signs(group_gains.size, options)
+  as_good = others.count(is_turned => {
+    2.0
+        * List
+          .filled_by(is_turned.size, at => if is_turned[at] { group_gains[at] } else { 0.0 })
+          .sum()
+      <= tie
+  })
+
+  is_rare = 2000 * (1 + as_good) <= Int(thousandths(options.significance)) * (1 + others.size)
+  Trial { ..alone, verdict: if is_rare { alone.verdict } else { :unclear } }
+}
+
+// Returns which groups are turned around, for every way but the real one, or else for each round.
+fn other_signs(count: Size, options: Options) -> List<List<Bool>> {
+  if 2.0.pow(F64(count)) <= F64(options.rounds + 1) {
+    return List.filled_by(
+      2.pow(count) - 1,
+      way => List.filled_by(count, at => ((way + 1) >> at) % 2 == 1),
+    )
+  }
+
+  List.filled_by(options.rounds, round => {
+    var rng = generator(options.seed, :signs, round)
+    List.filled_by(count, _ => not rng.chance(0.5))
+  })
 }
