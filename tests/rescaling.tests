@@ -1,5 +1,8 @@
 // Only the ratios of weights count, though most weights and their sums are rounded.
-import calibration { Band, Case, Options, Range, Verdict, check, fit_correction, reliability_curve }
+import calibration {
+  Band, Case, Correction, FoldOptions, Options, Range, Verdict, check, fit_correction, fit_in_folds,
+  reliability_curve,
+}
 import random
 import ./samples { Samples, any_factor, full_of_ties, hit, miss, repeated, rescaled, with_runs }
 
@@ -321,4 +324,41 @@ test "rescaling leaves the ranges of nearly certain predictions as they were" (s
   })
 
   expect_ranges_kept(cases + repeated(0.5, 1, 2), any_factor(seed))
+}
+
+fn spans(correction: Correction) -> List<(F64, F64)> {
+  correction.rows.map(row => (F64(row.lowest), F64(row.highest)))
+}
+
+test "rescaling leaves the folds, their tables' pools and the verdict as they were" (seed: Int) {
+  var rng = random.new(seed)
+  cases = each(full_of_ties(seed), with_runs(seed))
+  groups = min([2, 4, 8, 1000][rng.below(4)], cases.size)
+  labels = List.filled_by(cases.size, at => at % groups)
+  options = FoldOptions {
+    folds: rng.between(2, min(groups, 5)),
+    significance: 0.5,
+    rounds: 39,
+    seed,
+  }
+
+  before = fit_in_folds(cases, options, labels)
+  for factor in [any_factor(seed), 0.1, 5e-324, 1e287] {
+    after = fit_in_folds(rescaled(cases, factor), options, labels)
+    expect after.cases.map(case => case.fold) == before.cases.map(case => case.fold)
+    expect after.folds.map(fold => spans(fold.correction))
+      == before.folds.map(fold => spans(fold.correction))
+    expect spans(after.final_correction) == spans(before.final_correction)
+    expect after.trial.verdict == before.trial.verdict
+  }
+}
+
+test "a group that breaks even is no sixth voice, at any scale" {
+  // Every table takes 0.9 to 0.6, which breaks even for the second group.
+  hits = [45, 75, 60, 60, 60, 60]
+  cases = hits.flat_map(count => repeated(0.9, count, 100))
+  labels = List.filled_by(cases.size, at => at / 100)
+  options = FoldOptions { folds: 3, dealing: :in_order }
+  factor = each(rounding_factors)
+  expect fit_in_folds(rescaled(cases, factor), options, labels).trial.verdict == :unclear
 }
