@@ -59,6 +59,9 @@ None.
   would come at most half as often as the significance. `hurts` is the mirror image.
 - If there are at most rounds + 1 ways to give signs to the groups' gains, all of them are tried, so
   the seed can't make a handful of groups agree. Otherwise each round draws one.
+- The groups' total also ties with one of other signs if it could reach that one, were each corrected
+  prediction another number that counts as equal. That only matters where corrections are tiny
+  beside their predictions, as they are very near 1.
 - The final table is fitted to all the cases, and has no trial of its own.
 - A call in folds gives the first of these reasons that applies: bad cases, the significance, the
   rounds, labels that don't number one per case, fewer than two folds, and more folds than groups.

@@ -11,6 +11,9 @@ pub fn is_above(value: F64, other: F64) -> Bool { value - other > tolerance * va
 
 pub fn are_equal(a: F64, b: F64) -> Bool { (a - b).abs() <= tolerance * max(a, b) }
 
+// About how far a number can move, and still count as equal to what it was.
+pub fn leeway(value: F64) -> F64 { tolerance * value.abs() }
+
 // A number that's short of a whole one only by rounding counts as that one. It can't be negative.
 pub inline fn round_down(value: F64) -> Int { Int(value * (1.0 + tolerance)) }
 

@@ -3,7 +3,7 @@ import ./cases { Case, are_valid }
 import ./chance { Simulation, exceeds_at_size }
 import ./correction { Correction }
 import ./dealing { Groups }
-import ./rounding { Sum, are_equal, is_above, really_rises, sum_of }
+import ./rounding { Sum, are_equal, is_above, leeway, really_rises, sum_of }
 import ./scores { squared_error }
 
 // `unclear` means that luck could explain the difference, and not that there is none.
@@ -111,7 +111,23 @@ pub fn judge_in_groups(
 
   (lucky_low, lucky_high) = limits_of_luck(effect.stakes, simulation)
   (signed_low, signed_high) = simulation.limits_of_signs(group_gains)
-  effect.trial(min(lucky_low, signed_low), max(lucky_high, signed_high))
+
+  // Near 1, a correction's last digit can decide whether one group's gain cancels another's loss.
+  blur = blur_of_gain(cases, looked_up)
+  effect.trial(min(lucky_low, signed_low - blur), max(lucky_high, signed_high + blur))
+}
+
+// Returns how far the gain could move, if each correction were another number that counts as equal.
+fn blur_of_gain(cases: [Case], looked_up: [F64]) -> F64 {
+  total = sum_of(cases, case => case.weight)
+  var blur = 0.0
+  for at, case in cases {
+    if are_equal(looked_up[at], case.prediction) { continue }
+    gap = if case.happened { 1.0 - looked_up[at] } else { looked_up[at] }
+    blur += case.weight / total * (2.0 * gap * leeway(looked_up[at]))
+  }
+
+  blur
 }
 
 // Two predictions are equally good if the true chance is halfway between them. So outcomes that are

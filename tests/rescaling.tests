@@ -362,3 +362,22 @@ test "a group that breaks even is no sixth voice, at any scale" {
   factor = each(rounding_factors)
   expect fit_in_folds(rescaled(cases, factor), options, labels).trial.verdict == :unclear
 }
+
+test "a tie between groups doesn't rest on the last digit of a nearly certain correction" {
+  unit = 2.0.powi(each(-34, -37, -40))
+
+  // The second group is corrected to 4.6 and 2.6 units from 1, so its gain and its loss cancel.
+  first = [hit(1.0 - 3.0 * unit, 3.0), hit(1.0 - 2.0 * unit, 2.0), miss(0.5, 30.0 * unit * unit)]
+  second = [hit(1.0 - 5.0 * unit, 3.0), hit(1.0 - unit, 2.0)]
+  cases = rescaled(first[..] + second, each(rounding_factors))
+  options = FoldOptions { folds: 2, dealing: :in_order, significance: 0.9 }
+  expect fit_in_folds(cases, options, [0, 0, 0, 1, 1][..]).trial.verdict == :unclear
+}
+
+test "groups still agree on a gain that's only a little more than counts as equal" {
+  // The heavy cases are exactly right, so the light ones gain 4e-14 of the error.
+  group = repeated(0.5, 1, 2) + rescaled(repeated(0.9, 60, 100), 1e-14 / 4.5)
+  cases = rescaled(List.filled(20, group).flat_map(same => same), each(rounding_factors))
+  labels = List.filled_by(cases.size, at => at / group.size)
+  expect fit_in_folds(cases, FoldOptions { rounds: 199 }, labels).trial.verdict == :helps
+}
