@@ -121,6 +121,18 @@ pub fn fit_in_folds(
   options: FoldOptions = FoldOptions {},
   labels: [Int]? = none,
 ) -> FoldedCorrection fails InvalidCases | InvalidOptions | InvalidFolds {
+  claim never panics except [pooling.frequency_of]
+  claim succeeds
+    == (cases.size > 0
+      and input.are_valid(cases)
+      and dealing.are_one_each(labels, cases.size)
+      and options.suit(dealing.group_count(labels, cases.size)))
+  claim if succeeds { result.splits(cases.size, options.folds, labels) }
+  claim if succeeds { result.corrects(cases) }
+  claim if succeeds {
+    result.trial.count == cases.size and result.trial.agrees_with_its_errors()
+  }
+
   input.validate(cases)
   folds.fit_and_judge(cases, options, labels)
 }

@@ -1,6 +1,6 @@
 // Laws about two calls, or about some inputs. This file is only here for its proofs, and users
 // can't import it.
-import ./calibration { Case, Options, fit_correction, reliability_curve }
+import ./calibration { Case, FoldOptions, Options, fit_correction, fit_in_folds, reliability_curve }
 import ./src/cases { in_prediction_order }
 import ./src/fitting { side }
 import ./src/pools { are_whole, whole_pools_are_exact }
@@ -56,6 +56,44 @@ pub proof fn only_held_out_cases_judge(a: [Case], b: [Case], options: Options) {
   }
 
   if fit_correction(a, options) returns first { same_side(a, b, first.is_held_out, true, a.size) }
+}
+
+// Predictions, outcomes and weights have no say in the dealing.
+pub proof fn cases_have_no_say_in_dealing(
+  a: [Case],
+  b: [Case],
+  options: FoldOptions,
+  labels: [Int]?,
+) {
+  require a.size == b.size
+
+  claim if fit_in_folds(a, options, labels) returns first
+      and fit_in_folds(b, options, labels) returns second {
+    first.fold_of_case() == second.fold_of_case()
+  }
+}
+
+// A fold's cases never help to fit the table that they judge.
+pub proof fn a_fold_never_helps_to_fit_its_table(
+  a: [Case],
+  b: [Case],
+  options: FoldOptions,
+  labels: [Int]?,
+  fold: Int,
+) {
+  require a.size == b.size, 0 <= fold < options.folds
+
+  claim if fit_in_folds(a, options, labels) returns first
+      and fit_in_folds(b, options, labels) returns second {
+    if every at, case in first.cases { case.fold == fold or identical(a[at], b[at]) } {
+      identical(first.folds[fold].correction, second.folds[fold].correction)
+    }
+  }
+
+  cases_have_no_say_in_dealing(a, b, options, labels)
+  if fit_in_folds(a, options, labels) returns first {
+    same_side(a, b, first.is_in(fold), false, a.size)
+  }
 }
 
 // The two lists have the same held-out cases, or the same other cases.

@@ -2,7 +2,7 @@
 import ./cases { Case, are_valid }
 import ./chance { Simulation }
 import ./correction { Correction }
-import ./dealing { InvalidFolds, deal, group }
+import ./dealing { InvalidFolds, are_one_each, deal, fills, group, group_count, keeps_together }
 import ./fitting { fit, select }
 import ./options { FoldOptions, InvalidOptions }
 import ./trial { Trial, judge_in_groups, measure }
@@ -26,6 +26,19 @@ pub data FoldedCorrection {
 pub fn fit_and_judge(cases: [Case], options: FoldOptions, labels: [Int]?) -> FoldedCorrection
     fails InvalidOptions | InvalidFolds {
   proved require are_valid(cases)
+  claim succeeds
+    == (are_one_each(labels, cases.size) and options.suit(group_count(labels, cases.size)))
+  claim if succeeds { result.splits(cases.size, options.folds, labels) }
+  claim if succeeds { result.corrects(cases) }
+  claim if succeeds {
+    every number, fold in result.folds {
+      identical(fold.correction, fit(select(cases, result.is_in(number), false)))
+    }
+  }
+
+  claim if succeeds {
+    result.trial.count == cases.size and result.trial.agrees_with_its_errors()
+  }
 
   simulation = Simulation(options.for_simulation())
   groups = group(cases.size, labels)
@@ -35,7 +48,7 @@ pub fn fit_and_judge(cases: [Case], options: FoldOptions, labels: [Int]?) -> Fol
     folds[fold_of_case[at]].correction.look_up(cases[at].prediction)
   })
 
-  FoldedCorrection {
+  folded = FoldedCorrection {
     folds,
     cases: List.filled_by(cases.size, at => FoldedCase {
       fold: fold_of_case[at],
@@ -44,9 +57,28 @@ pub fn fit_and_judge(cases: [Case], options: FoldOptions, labels: [Int]?) -> Fol
     trial: judge_in_groups(cases, corrected, groups, simulation),
     final_correction: fit(cases),
   }
+
+  prove identical(folded.fold_of_case(), fold_of_case)
+  prove every number in 0..options.folds {
+    folded.is_in(number).count(is_in => is_in == false) > 0
+  } by {
+    // There's always another fold to fit to.
+    prove fold_of_case.has(if number == 0 { 1 } else { 0 })
+    prove folded.is_in(number).has(false)
+  }
+
+  folded
 }
 
 fn fit_fold(cases: [Case], fold_of_case: [Int], fold: Int) -> Fold {
+  proved require are_valid(cases) and fold_of_case.size == cases.size
+  proved require any other in fold_of_case { other != fold }
+  claim identical(
+    result.correction,
+    fit(select(cases, fold_of_case.map(other => other == fold), false)),
+  )
+  claim result.count == fold_of_case.count(other => other == fold)
+
   is_held_out = fold_of_case.map(other => other == fold)
   correction = fit(select(cases, is_held_out, false))
   own = select(cases, is_held_out, true)
@@ -56,5 +88,31 @@ fn fit_fold(cases: [Case], fold_of_case: [Int], fold: Int) -> Fold {
     count: own.size,
     error_before: effect.error_before,
     error_after: effect.error_after,
+  }
+}
+
+pub spec fn FoldedCorrection.fold_of_case(self) -> [Int] { @cases.map(case => case.fold) }
+
+pub spec fn FoldedCorrection.is_in(self, fold: Int) -> [Bool] {
+  @fold_of_case().map(other => other == fold)
+}
+
+// Each case is in one fold, with its whole group. No fold is empty, and each counts its own cases.
+pub spec fn FoldedCorrection.splits(self, total: Int, folds: Int, labels: [Int]?) -> Bool {
+  @cases.size == total
+    and @folds.size == folds
+    and fills(@fold_of_case(), folds)
+    and keeps_together(@fold_of_case(), labels)
+    and every number, fold in @folds {
+      fold.count == @fold_of_case().count(other => other == number)
+    }
+}
+
+// Each case's prediction is corrected by the table of its own fold.
+pub spec fn FoldedCorrection.corrects(self, given: [Case]) -> Bool {
+  @cases.size == given.size and every at, case in @cases {
+    0 <= case.fold < @folds.size
+      and @folds[case.fold].correction.apply(given[at].prediction) returns corrected
+      and corrected == case.corrected
   }
 }

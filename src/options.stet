@@ -52,6 +52,11 @@ pub spec fn Options.suit(self, total: Int) -> Bool {
   @can_simulate() and @hold_out.can_split(total)
 }
 
+// The options can be used on cases that are in this many groups.
+pub spec fn FoldOptions.suit(self, groups: Int) -> Bool {
+  Options { significance: @significance, rounds: @rounds }.can_simulate() and 2 <= @folds <= groups
+}
+
 // There are at least 2 / significance - 1 rounds, apart from rounding.
 pub spec fn Options.can_simulate(self) -> Bool {
   0.0 < @significance < 1.0 and not really_rises(@significance * F64(@rounds + 1), 2.0)

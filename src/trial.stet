@@ -32,6 +32,7 @@ pub type Effect {
 // `looked_up` has each case's prediction as a table corrects it.
 pub fn measure(cases: [Case], looked_up: [F64]) -> Effect {
   require looked_up.size == cases.size
+  claim result.stakes.size == cases.size
 
   total = sum_of(cases, case => case.weight)
   var before = Sum(), after = Sum(), gain = Sum(), gain_size = 0.0, stakes = List<Stake>()
@@ -103,6 +104,10 @@ pub fn judge_in_groups(
   groups: Groups,
   simulation: Simulation,
 ) -> Trial {
+  require looked_up.size == cases.size and groups.of_case.size == cases.size
+  claim result.count == cases.size
+  claim result.agrees_with_its_errors()
+
   effect = measure(cases, looked_up)
   var group_gains = List.filled(groups.count, 0.0)
   for at, case in cases {
