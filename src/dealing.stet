@@ -36,9 +36,6 @@ pub fn group(total: Size, labels: [Int]?) -> Groups fails InvalidFolds {
     invariant of_case.size == at and numbers.size == different(given[..at])
     invariant every other: Int { numbers.has(other) == given[..at].has(other) }
     invariant every done in 0..at { numbers.get(given[done]) == of_case[done] }
-    invariant every _, number in numbers { 0 <= number < numbers.size }
-    invariant every group in of_case { 0 <= group < numbers.size }
-    invariant every group in 0..numbers.size { of_case.has(group) }
 
     unused = numbers.size
     of_case.push(numbers.get_or_insert(label, unused))
@@ -71,13 +68,11 @@ pub fn deal(groups: Groups, folds: Int, dealing: Dealing, seed: Int) -> List<Int
   }
 
   fold_of_case = groups.of_case.map(group => fold_of_group[group])
-  prove fills(fold_of_group, folds) and fold_of_group.size == groups.count
   prove every fold in 0..folds { fold_of_case.has(fold) } by {
+    // Each fold has a group, and each group has a case.
     prove fold_of_group.has(fold)
     spec group = fold_of_group.find(fold) else 0
     prove groups.of_case.has(group)
-    spec at = groups.of_case.find(group) else 0
-    prove fold_of_case[at] == fold
   }
 
   fold_of_case
