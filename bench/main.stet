@@ -22,6 +22,16 @@ fn main() {
   Console.print("fit_correction: {Clock.monotonic() - start}, verdict {fitted.trial.verdict}")
 
   start = Clock.monotonic()
+  var folded = calibration.fit_in_folds(cases)
+  Console.print("fit_in_folds: {Clock.monotonic() - start}, verdict {folded.trial.verdict}")
+
+  // Labels cost the most when they're all different.
+  labels = List.filled_by(cases.size, at => at << 32)
+  start = Clock.monotonic()
+  folded = calibration.fit_in_folds(cases, labels: labels)
+  Console.print("with labels: {Clock.monotonic() - start}, verdict {folded.trial.verdict}")
+
+  start = Clock.monotonic()
   report = calibration.check(cases)
   Console.print(
     "check: {Clock.monotonic() - start}, {report.overconfident.size} overconfident ranges"
