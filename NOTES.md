@@ -1,7 +1,11 @@
 # Notes
 
 ## Open questions about the spec
-None.
+- Does "however they're labeled" cover labels that are chosen from the outcomes? I took it not to.
+  Sort 3,000 honest cases by outcome and then prediction, and label them 0 to 9 in turn. The ten
+  groups are then near copies, and the ticket's three conditions nearly always give `helps` in ten
+  folds. Ruling that out would take a fourth condition that ignores the labels, such as the report's
+  p-value, which costs about as much as the report. README.md warns against such labels.
 
 ## Rules that must always hold
 1. Every case belongs to exactly one pool, and equal predictions always share a pool.
@@ -13,7 +17,7 @@ None.
    fold, with its whole group, and never helps to fit the table that it judges.
 6. Honest predictions are called overconfident no more often than the significance level allows, and
    the same goes for being told that a correction helps. In folds, that holds for independent events
-   however they're labeled.
+   however they're labeled, so long as the outcomes had no say in the labels or the cases' order.
 7. Multiplying every weight by the same number leaves the pools, the ranges, the verdict and the
    points outside their bands as they were, within the limit that README.md gives. The pools are
    both the curve's and the correction's. In folds, it leaves the folds, every table's pools and the

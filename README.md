@@ -68,7 +68,77 @@ times rounds.
 Predictions are from 0 to 1, and weights are above 0 and at most 1e290. A bad case makes the call
 fail with its position. That includes a weight of zero, so leave such a case out. A weight says how
 much one event matters, so enter ten events as ten cases. A heavy case moves the curve more, but is
-still one draw of chance. All that's said about chance assumes that the events are independent.
+still one draw of chance. All that these calls say about chance assumes that the events are
+independent.
+
+## Judging in folds
+`fit_in_folds` deals the cases into folds, and has each fold judge a table that's fitted to all the
+others. **Prefer it to `fit_correction` and `report.fitted` when you decide whether to correct:**
+- If you have only a few thousand cases, since every case then judges. With 3,000 whose log odds are
+  1.5 times too bold, it says `helps` about 85% of the time, and one held-out quarter about a third.
+- If some cases share their luck, as flights share a day's weather. Give those the same label, which
+  is any whole number. They're then one group, wherever they are in the list, and stay in one fold.
+
+```stet
+import stats/calibration { Case }
+
+fn main() {
+  // Each day has 20 flights that were given a 90% chance of delay, and 12 to 16 of them were late.
+  var cases = List<Case>(), dates = List<Int>()
+  for day in 1..=30 {
+    for flight in 0..20 {
+      cases.push(Case { prediction: 0.9, happened: flight < 12 + day % 5 })
+      dates.push(20270100 + day)
+    }
+  }
+
+  folded = calibration.fit_in_folds(cases, labels: dates)
+  Console.print("verdict: {folded.trial.verdict}")
+  if folded.trial.verdict == :helps {
+    Console.print("0.9 should be {folded.final_correction.apply(0.9).to_fixed(2)}")
+  }
+}
+```
+
+It prints:
+
+```text
+verdict: helps
+0.9 should be 0.70
+```
+
+| Field | What it holds |
+|-|-|
+| `folds` | For each fold, the `correction` that's fitted to all the others, and its own `count`, `error_before` and `error_after`. |
+| `cases` | For each case, in your order, its `fold`, from 0, and its prediction as `corrected` by that fold's table. |
+| `trial` | The errors before and after over all the cases, by their weights, and the `verdict`. |
+| `final_correction` | A table that's fitted to all the cases, for future predictions. |
+
+The verdict is `:helps` if the error fell, the gain beats luck as in the held-out trial, and the
+groups agree. They agree if, were each group's gain as likely to have had the other sign, a total
+this high would come at most half as often as the significance. `:hurts` is the mirror image.
+
+- **The final table wasn't itself judged.** The verdict is about the folds' tables.
+- **A handful of groups gives `:unclear`,** however many cases they hold. At the default
+  significance, any other verdict takes at least six.
+- **The full report still treats events as independent,** and so does `fit_correction`. Neither
+  takes labels.
+- Choose labels without looking at the outcomes. Groups that are picked to have matching outcomes
+  bear each other out, and can get `:helps` for honest predictions.
+
+Pass options as in `fit_in_folds(cases, calibration.FoldOptions { folds: 10 }, dates)`.
+`significance`, `rounds` and `seed` are as under Options below, and there are two more:
+
+| Option | Default | Meaning |
+|-|-|-|
+| `folds` | 5 | From 2 up to the number of groups. Without labels, each case is a group. The folds' numbers of groups differ by at most one, and earlier folds take the extra ones. |
+| `dealing` | `:at_random` | The seed decides. With `:in_order`, fold 0 takes the groups whose first cases come first, fold 1 the next, and so on. |
+
+It refuses bad cases, significance and rounds as the other calls do. It also fails with the
+`InvalidFolds` reasons `:wrong_label_count`, `:too_few_folds` and `:too_many_folds`.
+
+A million cases in five folds take about a second on four cores, labeled or not. Each fold is a
+whole fit, so 100 folds take about 7 seconds, and a fold for each of 20,000 cases takes about 15.
 
 ## How the correction is fitted
 Each pool of the fitting cases becomes a row, which is corrected to the pool's frequency. But a few
@@ -101,8 +171,9 @@ that equals its band's frequency is moved out to it, so `low <= frequency <= hig
 point is inside.
 
 Multiplying every weight by the same number leaves the pools, the ranges, the verdict and the points
-outside their bands as they were. A difference that's itself close to the limit can go either way,
-and so can a tie that rests on a number below 1e-300, where floats run out of digits.
+outside their bands as they were, and likewise the folds and their tables' pools. A difference
+that's itself close to the limit can go either way, and so can a tie that rests on a number below
+1e-300, where floats run out of digits.
 
 ## Options
 Pass them as in `calibration.check(cases, calibration.Options { hold_out: :last(100) })`.
@@ -117,13 +188,14 @@ Pass them as in `calibration.check(cases, calibration.Options { hold_out: :last(
 ## What's proved
 These hold, with rounding, for every call that returns. `check`'s `fitted` is proved to be what
 `fit_correction` returns.
-- **What's accepted.** Each of the four calls refuses a list if, and only if, it's empty, has a bad
+- **What's accepted.** Each of the five calls refuses a list if, and only if, it's empty, has a bad
   case, or doesn't suit the options. Options suit it if the significance is between 0 and 1, there
   are enough rounds, and the hold-out leaves a case on each side. The defaults suit any two or more
-  cases. Which reason a refusal gives is only tested.
-- **No panics.** `reliability_curve`, `decompose` and `fit_correction` can't panic, except at one
-  run-time check that each frequency, or mean prediction, is from 0 to 1, or by running out of
-  memory. Nor can a correction's `apply`. For `check`, that's only tested.
+  cases. In place of a hold-out, `fit_in_folds` needs any labels to number one per case, and at
+  least two folds, but no more than there are groups. Which reason a refusal gives is only tested.
+- **No panics.** `reliability_curve`, `decompose`, `fit_correction` and `fit_in_folds` can't panic,
+  except at one run-time check that each frequency, or mean prediction, is from 0 to 1, or by
+  running out of memory. Nor can a correction's `apply`. For `check`, that's only tested.
 - **The pools.** Every case is in exactly one pool, equal predictions share a pool, and each pool
   counts just its own cases. Each pool's frequency is above the one before, by more than counts as
   equal.
@@ -141,20 +213,28 @@ These hold, with rounding, for every call that returns. `check`'s `fitted` is pr
 - **The held-out cases.** There are as many as the options ask for, and `:last(n)` takes the last n.
   Which they are depends only on the number of cases and the options. Changing them can't change the
   correction, and the other cases affect the trial only through the correction.
+- **The folds.** Every case is in exactly one, with all the cases that have its label, and is
+  corrected by that fold's table. No fold is empty, and each counts just its own cases. Predictions,
+  outcomes and weights have no say in the dealing, and changing a fold's cases can't change its
+  table. How many groups each fold gets, and which, is only tested.
 - **The verdict** is `:helps` only if the trial's error fell, and `:hurts` only if it rose, by more
-  than counts as equal. Telling that from luck is only tested.
+  than counts as equal. That goes for folds too. Telling that from luck, and whether the groups
+  agree, is only tested.
 
 ## What's only tested
 - That the frequencies are the best rising fit, against the textbook formula.
 - That a pool's weights are right to about their last digit, against exact sums.
 - That rescaling the weights keeps the pools, the ranges, the verdict and the points outside their
-  bands, and that frequencies which really differ stay apart.
+  bands, in folds too, and that frequencies which really differ stay apart.
 - That the scores match their definitions, add up, and are never negative.
 - The p-value, the bands' limits, the ranges, the correction's values and the trial. Each has to
   match a slow, plain version (tests/plain.tests) that sees the same simulated outcomes. That's for
   whole weights and predictions in thousandths, on up to several thousand cases.
+- The folds' dealing, tables, errors and verdict, and the final table, against that plain version.
+- That each dealing is as likely as another, and that renaming labels changes nothing.
 - That each fitted row is between what happened and what was stated, with extreme numbers too.
 - That a glaring fault gets a range, among any number of predictions that were exactly right.
 - That chance is mistaken for a finding no more often than the significance allows, against binomial
-  probabilities and by counting false alarms on hundreds of sets of honest predictions.
+  probabilities and by counting false alarms on hundreds of sets of honest predictions. For
+  folds, that's with several kinds of labels, and over every outcome of up to eight cases.
 - That each seed and each round gets simulated outcomes of its own.
