@@ -137,7 +137,7 @@ Pass options as in `fit_in_folds(cases, calibration.FoldOptions { folds: 10 }, d
 It refuses bad cases, significance and rounds as the other calls do. It also fails with the
 `InvalidFolds` reasons `:wrong_label_count`, `:too_few_folds` and `:too_many_folds`.
 
-A million cases in five folds take about a second on four cores, labeled or not. Each fold is a
+A million cases in five folds take a second or two on four cores, labeled or not. Each fold is a
 whole fit, so 100 folds take about 7 seconds, and a fold for each of 20,000 cases takes about 15.
 
 ## How the correction is fitted

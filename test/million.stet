@@ -1,5 +1,5 @@
-// A million cases in five folds, labeled or not, take no longer than the full report does.
-import calibration { Case, check, fit_in_folds }
+// Runs a million labeled cases through five folds. slow/ has the check on how long that takes.
+import calibration { Case, fit_in_folds }
 import random
 
 fn main() -> u8 {
@@ -9,19 +9,12 @@ fn main() -> u8 {
     Case { prediction, happened: rng.chance(0.1 + 0.8 * prediction) }
   })
 
-  var start = Clock.monotonic()
-  _ = check(cases)
-  limit = Clock.monotonic() - start
-
-  // Labels cost the most when they're all different.
-  different = List.filled_by(cases.size, at => at << 32)
-  for is_labeled in [false, true] {
-    start = Clock.monotonic()
-    folded = if is_labeled { fit_in_folds(cases, labels: different) } else { fit_in_folds(cases) }
-    taken = Clock.monotonic() - start
-    Console.print("labeled: {is_labeled}, {folded.trial.verdict} in {taken}, against {limit}")
-    if taken > limit or folded.trial.verdict != :helps { return 1 }
-  }
-
-  0
+  folded = fit_in_folds(cases, labels: List.filled_by(cases.size, at => (at / 2) << 32))
+  corrected = folded.final_correction.apply(0.9)
+  counts = folded.folds.map(fold => fold.count)
+  Console.print("{folded.trial.verdict}, 0.9 becomes {corrected}, and the folds have {counts}")
+  is_right = folded.trial.verdict == :helps
+    and corrected.is_near(0.82, 0.02)
+    and counts == List.filled(5, 200_000)
+  if is_right { 0 } else { 1 }
 }
