@@ -1,18 +1,20 @@
 # Notes
 
 ## Open questions about the spec
-- Does "however they're labeled" cover labels that are chosen from the outcomes? I took it not to.
-  Sort 3,000 honest cases by outcome and then prediction, and label them 0 to 9 in turn. The ten
-  groups are then near copies, and the ticket's three conditions nearly always give `helps` in ten
-  folds. Ruling that out would take a fourth condition that ignores the labels, such as the report's
-  p-value, which costs about as much as the report. README.md warns against such labels.
+- May `apply_within_span` reverse two predictions at a table's ends? I took it not to. The ticket has
+  every prediction outside the span come back as it was. But its first table corrects 0.1 to 0.05, so
+  0.09 would then come out above 0.1. SPEC.md rules that out (rule 4), and the ticket speaks only of
+  a jump. So just the predictions that would cross an end row's value get that value: there, those
+  between 0.05 and 0.1 become 0.05. All six of the ticket's cases hold. To have those come back as
+  they were too, SPEC.md and rule 4 would need an exception.
 
 ## Rules that must always hold
 1. Every case belongs to exactly one pool, and equal predictions always share a pool.
 2. The reliability curve rises from each pool to the next.
 3. The squared error is miscalibration, minus discrimination, plus uncertainty, and none of them is
    negative.
-4. The correction never reverses the order of two predictions, or leaves the range from 0 to 1.
+4. The correction never reverses the order of two predictions, or leaves the range from 0 to 1,
+   whichever of the two ways it's applied.
 5. Cases used to judge a correction never help to fit it. In folds, every case is in exactly one
    fold, with its whole group, and never helps to fit the table that it judges.
 6. Honest predictions are called overconfident no more often than the significance level allows, and
@@ -24,6 +26,9 @@
    verdict as they were.
 8. Each fitted row's corrected value lies between how often its fitting cases happened and what they
    stated on average, both weighted, apart from rounding.
+9. Within a table's span, `apply` and `apply_within_span` give exactly the same number. The span is
+   from the first row's lowest to the last row's highest, including both, compared exactly.
+10. A table that's restored from its rows answers exactly as the one that was saved, both ways.
 
 ## Other rules that a user would notice
 - A weight says how much one event matters, and not how many times it occurred. The ranges use the
@@ -70,3 +75,5 @@
 - A call in folds gives the first of these reasons that applies: bad cases, the significance, the
   rounds, labels that don't number one per case, fewer than two folds, and more folds than groups.
   An empty list of labels isn't the same as no labels.
+- `apply_within_span` returns a prediction outside the span as it was, unless it's below the span and
+  above the first row's value, or above the span and below the last row's. It then gets that value.
