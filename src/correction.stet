@@ -4,8 +4,8 @@ import ./cases { Probability }
 // Predictions from `lowest` to `highest`, including both, become `corrected`.
 pub data Row { lowest: Probability, highest: Probability, corrected: Probability }
 
-// Between two rows, the correction follows a straight line from one to the other. Beyond the first
-// or the last row, it stays at that row's value.
+// Between two rows, the correction follows a straight line from one to the other. Its span is from
+// the first row's lowest to the last row's highest, including both.
 pub type Correction { pub readonly rows: List<Row> }
   claim are_in_order(@rows)
 
@@ -43,6 +43,7 @@ pub fn Correction.from_rows(take rows: List<Row>) -> Correction fails InvalidRow
   Correction { rows }
 }
 
+// Beyond the first or the last row, this stays at that row's value.
 pub fn Correction.apply(self, prediction: F64) -> F64 fails NotAProbability {
   claim never panics
   claim succeeds == (0.0 <= prediction <= 1.0)
@@ -53,6 +54,15 @@ pub fn Correction.apply(self, prediction: F64) -> F64 fails NotAProbability {
 
   if not (0.0 <= prediction <= 1.0) { fail NotAProbability {} }
   @look_up(prediction)
+}
+
+// Corrects a prediction in the table's span as `apply` does, and returns any other as it was. But
+// one that would then cross the nearest row's value gets that value, so that no two are reversed.
+pub fn Correction.apply_within_span(self, prediction: F64) -> F64 fails NotAProbability {
+  corrected = @apply(prediction)
+  if prediction < @rows[0].lowest and prediction <= corrected { return prediction }
+  if prediction > @rows[@rows.size - 1].highest and prediction >= corrected { return prediction }
+  corrected
 }
 
 internal fn Correction.look_up(self, prediction: Probability) -> F64 {
