@@ -54,6 +54,8 @@ fn expect_plain_table(correction: Correction, rows: [(F64, F64, F64)], cases: [C
 
   for prediction in [0.0, 1.0][..] + cases.map(case => case.prediction) {
     expect correction.apply(prediction).is_near(plain.corrected(rows, prediction), last_digits)
+    expected = plain.corrected_within_span(rows, prediction)
+    expect correction.apply_within_span(prediction).is_near(expected, last_digits)
   }
 }
 

@@ -221,6 +221,20 @@ pub fn corrected(table: [(F64, F64, F64)], prediction: F64) -> F64 {
   low + (high - low) * (prediction - left) / (right - left)
 }
 
+// Outside the span, this is the nearest number to the prediction that's in order with every row.
+pub fn corrected_within_span(table: [(F64, F64, F64)], prediction: F64) -> F64 {
+  if table.any(row => row.0 <= prediction) and table.any(row => prediction <= row.1) {
+    return corrected(table, prediction)
+  }
+
+  var answer = prediction
+  for (lowest, _, value) in table {
+    answer = if prediction < lowest { min(answer, value) } else { max(answer, value) }
+  }
+
+  answer
+}
+
 // Returns how the cases do when their predictions are replaced by `new`.
 pub fn trial(judging: [Case], new: [F64], options: Options) -> Trial {
   real = errors(judging, new)

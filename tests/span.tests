@@ -1,6 +1,9 @@
 // Applying a table only within its span.
-import calibration { Correction, FoldOptions, NotAProbability, Probability, Row, fit_in_folds }
-import ./samples { repeated }
+import calibration {
+  Correction, FoldOptions, NotAProbability, Probability, Row, fit_correction, fit_in_folds,
+}
+import json { Json }
+import ./samples { WildSamples, repeated, wild_cases_of, wild_predictions }
 
 const last_digits = 1e-15
 
@@ -99,4 +102,38 @@ test "a prediction above the span never comes out below the last row's value" {
 test "a zero keeps its sign beside a row that corrects to zero" {
   correction = Correction.from_rows([row(0.1, 0.2, each(0.0, -0.0))])
   expect_left_alone(correction, each(0.0, -0.0))
+}
+
+// Returns extreme predictions, and those at and beside each number in the table, in rising order.
+fn telling_predictions(correction: Correction) -> List<F64> {
+  var predictions = copy wild_predictions
+  for each_row in correction.rows {
+    for number in [F64(each_row.lowest), F64(each_row.highest), F64(each_row.corrected)] {
+      predictions.extend([number.nextafter(0.0), number, number.nextafter(1.0)])
+    }
+  }
+
+  predictions.sorted_by(prediction => prediction)
+}
+
+test "order and range are kept across the span's ends, for extreme numbers" (samples: WildSamples) {
+  correction = fit_correction(wild_cases_of(samples)).correction
+  answers =
+    telling_predictions(correction).map(prediction => correction.apply_within_span(prediction))
+  expect answers.is_sorted() and answers.all(answer => 0.0 <= answer <= 1.0)
+}
+
+data Saved { rows: List<Row> }
+
+Saved is Json
+
+test "a table that's saved as JSON and restored gives the same answers" (samples: WildSamples) {
+  saved = fit_correction(wild_cases_of(samples)).correction
+  text = json.encode(Saved { rows: saved.rows })
+  restored = Correction.from_rows(json.decode<Saved>(text).rows)
+  for prediction in telling_predictions(saved) {
+    expect restored.apply(prediction).bits() == saved.apply(prediction).bits()
+    expect restored.apply_within_span(prediction).bits()
+      == saved.apply_within_span(prediction).bits()
+  }
 }
