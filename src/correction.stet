@@ -59,6 +59,24 @@ pub fn Correction.apply(self, prediction: F64) -> F64 fails NotAProbability {
 // Corrects a prediction in the table's span as `apply` does, and returns any other as it was. But
 // one that would then cross the nearest row's value gets that value, so that no two are reversed.
 pub fn Correction.apply_within_span(self, prediction: F64) -> F64 fails NotAProbability {
+  spec first = @rows[0]
+  spec last = @rows[@rows.size - 1]
+
+  claim never panics
+  claim succeeds == (0.0 <= prediction <= 1.0)
+  claim if succeeds { 0.0 <= result <= 1.0 }
+  claim if first.lowest <= prediction <= last.highest {
+    succeeds and identical(result, @apply(prediction))
+  }
+
+  claim if succeeds and prediction < first.lowest {
+    identical(result, if prediction > first.corrected { F64(first.corrected) } else { prediction })
+  }
+
+  claim if succeeds and prediction > last.highest {
+    identical(result, if prediction < last.corrected { F64(last.corrected) } else { prediction })
+  }
+
   corrected = @apply(prediction)
   if prediction < @rows[0].lowest and prediction <= corrected { return prediction }
   if prediction > @rows[@rows.size - 1].highest and prediction >= corrected { return prediction }
@@ -90,6 +108,21 @@ pub proof fn keeps_order(correction: Correction, lower: F64, higher: F64) {
   if 0 < at < correction.rows.size and higher < correction.rows[at].lowest {
     line_rises(correction.rows[at - 1], correction.rows[at], lower, higher)
   }
+}
+
+pub proof fn apply_within_span_keeps_order(correction: Correction, lower: F64, higher: F64) {
+  require 0.0 <= lower <= higher <= 1.0
+  claim correction.apply_within_span(lower) <= correction.apply_within_span(higher)
+
+  keeps_order(correction, lower, higher)
+}
+
+// Any table's rows can be restored, and then give the same answers both ways.
+pub proof fn restored_answers_alike(saved: Correction, prediction: F64) {
+  require 0.0 <= prediction <= 1.0
+  claim Correction.from_rows(saved.rows) returns restored
+    and identical(restored.apply(prediction), saved.apply(prediction))
+    and identical(restored.apply_within_span(prediction), saved.apply_within_span(prediction))
 }
 
 // Each step rounds, but none of them reverses two numbers.
