@@ -47,7 +47,7 @@ demo/main.stet is a longer example, which prints a whole report.
 | `bands` | At up to about 200 predictions, the curve's `frequency`, and the `low` and `high` that chance could give it if every prediction were right. Each band stands alone, so an honest curve is often outside a few. |
 | `overconfident` | Ranges that are too high above 50%, or too low below it, each with what was `stated` and `observed`. Unlike the bands, they allow for having looked everywhere. |
 | `underconfident` | Ranges that are wrong the other way. |
-| `fitted.correction` | A table of `rows`, and `apply(prediction)`, which follows a straight line between rows and stays flat beyond them. To keep it, save the rows, and restore them with `Correction.from_rows`. |
+| `fitted.correction` | A table of `rows`, and `apply(prediction)`, which follows a straight line between rows and stays flat beyond them. `apply_within_span` is a second way, described below. To keep a table, save the rows, and restore them with `Correction.from_rows`. |
 | `fitted.trial` | The error on the held-out cases before and after that table, and a `verdict` of `:helps`, `:unclear` or `:hurts`. `fitted.is_held_out` says which cases those were. |
 
 **No ranges doesn't mean that the predictions are calibrated.**
@@ -140,6 +140,29 @@ It refuses bad cases, significance and rounds as the other calls do. It also fai
 A million cases in five folds take a second or two on four cores, labeled or not. Each fold is a
 whole fit, so 100 folds take about 7 seconds, and a fold for each of 20,000 cases takes about 15.
 
+## Leaving a prediction alone outside the table
+A table's span is from its first row's `lowest` to its last row's `highest`, including both. `apply`
+stays flat beyond it, so a table from a calm season can turn a storm's 90% into 20%. **Prefer
+`apply_within_span` when new predictions may go well beyond those that the table was fitted to,** and
+you'd rather trust them than a table that never saw their like. It works on any table, fitted or
+restored, and refuses what `apply` refuses.
+- In the span, including the gaps between rows, it gives exactly what `apply` gives.
+- Outside it, a prediction comes back as it was, unless that would reverse the order of two. So one
+  below the span never comes out above the first row's value, and one above the span never comes out
+  below the last row's. It gets that value instead, as it does from `apply`.
+
+For a table that corrects 0.1 to 0.05 and 0.3 to 0.2:
+
+| Prediction | 0.01 | 0.09 | 0.1 | 0.2 | 0.3 | 0.31 | 0.9 |
+|-|-|-|-|-|-|-|-|
+| `correction.apply(prediction)` | 0.05 | 0.05 | 0.05 | 0.125 | 0.2 | 0.2 | 0.2 |
+| `correction.apply_within_span(prediction)` | 0.01 | 0.05 | 0.05 | 0.125 | 0.2 | 0.31 | 0.9 |
+
+- **The answer can jump at the table's ends,** as it does here just past 0.3. The ends are compared
+  exactly, with no allowance for rounding, so 0.30000000000000004 is outside this span.
+- **The verdict judged `apply`,** and says nothing about leaving predictions alone. The trials' errors
+  and the folds' `corrected` predictions come from `apply` too.
+
 ## How the correction is fitted
 Each pool of the fitting cases becomes a row, which is corrected to the pool's frequency. But a few
 cases can't settle that something never or always happens. So for a pool of n cases:
@@ -195,7 +218,8 @@ These hold, with rounding, for every call that returns. `check`'s `fitted` is pr
   least two folds, but no more than there are groups. Which reason a refusal gives is only tested.
 - **No panics.** `reliability_curve`, `decompose`, `fit_correction` and `fit_in_folds` can't panic,
   except at one run-time check that each frequency, or mean prediction, is from 0 to 1, or by
-  running out of memory. Nor can a correction's `apply`. For `check`, that's only tested.
+  running out of memory. Nor can a correction's `apply` or `apply_within_span`. For `check`, that's
+  only tested.
 - **The pools.** Every case is in exactly one pool, equal predictions share a pool, and each pool
   counts just its own cases. Each pool's frequency is above the one before, by more than counts as
   equal.
@@ -209,7 +233,14 @@ These hold, with rounding, for every call that returns. `check`'s `fitted` is pr
   below `stated`, or starts below 50% and `observed` is above, by more than counts as equal. No such
   range is listed as underconfident. Finding the ranges and their numbers is only tested.
 - **The correction** accepts every prediction from 0 to 1, never reverses the order of two, and never
-  leaves that range. That includes one that was restored from rows.
+  leaves that range, whichever way you choose to apply it. That includes one that was restored from
+  rows. Both ways refuse any other number.
+- **The span.** Within it, the two ways give exactly the same number. Outside it,
+  `apply_within_span` returns the prediction as it was, or the nearest row's value if the prediction
+  would cross that.
+- **Restoring.** Any table's rows are accepted by `from_rows`, and the restored table gives exactly
+  the same answers, both ways. That's for rows that are kept to the last digit, which is only tested
+  for Stet's JSON.
 - **The held-out cases.** There are as many as the options ask for, and `:last(n)` takes the last n.
   Which they are depends only on the number of cases and the options. Changing them can't change the
   correction, and the other cases affect the trial only through the correction.
