@@ -210,47 +210,51 @@ Pass them as in `calibration.check(cases, calibration.Options { hold_out: :last(
 
 ## What's proved
 These hold, with rounding, for every call that returns. `check`'s `fitted` is proved to be what
-`fit_correction` returns.
-- **What's accepted.** Each of the five calls refuses a list if, and only if, it's empty, has a bad
-  case, or doesn't suit the options. Options suit it if the significance is between 0 and 1, there
-  are enough rounds, and the hold-out leaves a case on each side. The defaults suit any two or more
-  cases. In place of a hold-out, `fit_in_folds` needs any labels to number one per case, and at
-  least two folds, but no more than there are groups. Which reason a refusal gives is only tested.
+`fit_correction` returns. Where a rule compares frequencies or errors, the gap is more than counts
+as equal.
+
+The proofs don't show that the scores, the bands' limits, the ranges' numbers, the tables' values or
+the errors are right, or that a fault is ever found. Those are only tested.
+- **What's accepted.** The five calls that take cases refuse an empty list, a bad case or unsuitable
+  options, and nothing else. Which reason a refusal gives is only tested.
+  - The significance has to be above 0 and below 1, with enough rounds for it.
+  - A hold-out has to leave a case on each side. The default does for any two or more cases.
+  - `fit_in_folds` needs one label per case, if you give labels, and from two folds up to the number
+    of groups. So its default of five folds needs at least five groups.
 - **No panics.** `reliability_curve`, `decompose`, `fit_correction` and `fit_in_folds` can't panic,
   except at one run-time check that each frequency, or mean prediction, is from 0 to 1, or by
   running out of memory. Nor can a correction's `apply` or `apply_within_span`. For `check`, that's
   only tested.
-- **The pools.** Every case is in exactly one pool, equal predictions share a pool, and each pool
-  counts just its own cases. Each pool's frequency is above the one before, by more than counts as
-  equal.
+- **The curve's pools.** Every case is in exactly one pool, equal predictions share a pool, and each
+  pool counts just its own cases. Each pool's frequency is above the one before. That a correction's
+  rows cover all its fitting cases is only tested.
 - **Their weights.** A pool's `weight` and `happened_weight` are sums of just its own cases, each
   added once, and its frequency is their ratio. With the default weights, or other whole ones that
   total at most 1e15, those sums are exact. How little the others are rounded is only tested.
 - **The bands.** There's at least one. Each is at a case's prediction, and has the frequency of that
-  case's pool. That's beyond one of its limits only by more than counts as equal. Where the limits
-  lie is only tested.
-- **The ranges.** A range is listed as overconfident only if it starts above 50% and `observed` is
-  below `stated`, or starts below 50% and `observed` is above, by more than counts as equal. No such
-  range is listed as underconfident. Finding the ranges and their numbers is only tested.
-- **The correction** accepts every prediction from 0 to 1, never reverses the order of two, and never
-  leaves that range, whichever way you choose to apply it. That includes one that was restored from
-  rows. Both ways refuse any other number.
+  case's pool. A frequency is never outside its band by a gap that counts as equal.
+- **The ranges.** An overconfident range starts above 50% and happened less often than stated, or
+  starts below 50% and happened more often. No such range is listed as underconfident.
+- **The correction,** fitted or restored, accepts every prediction from 0 to 1, refuses any other
+  number, and answers from 0 to 1. It never reverses the order of two predictions, so long as you
+  use `apply` for both, or `apply_within_span` for both.
 - **The span.** Within it, the two ways give exactly the same number. Outside it,
-  `apply_within_span` returns the prediction as it was, or the nearest row's value if the prediction
-  would cross that.
+  `apply_within_span` returns the prediction as it was, with one exception. A prediction that's
+  below the span but above the first row's value gets that value. One that's above the span but
+  below the last row's value gets the last row's.
 - **Restoring.** Any table's rows are accepted by `from_rows`, and the restored table gives exactly
-  the same answers, both ways. That's for rows that are kept to the last digit, which is only tested
-  for Stet's JSON.
+  the same answers, both ways. You have to save the rows to their last digit. That Stet's JSON does
+  so is only tested.
 - **The held-out cases.** There are as many as the options ask for, and `:last(n)` takes the last n.
   Which they are depends only on the number of cases and the options. Changing them can't change the
   correction, and the other cases affect the trial only through the correction.
-- **The folds.** Every case is in exactly one, with all the cases that have its label, and is
-  corrected by that fold's table. No fold is empty, and each counts just its own cases. Predictions,
-  outcomes and weights have no say in the dealing, and changing a fold's cases can't change its
-  table. How many groups each fold gets, and which, is only tested.
-- **The verdict** is `:helps` only if the trial's error fell, and `:hurts` only if it rose, by more
-  than counts as equal. That goes for folds too. Telling that from luck, and whether the groups
-  agree, is only tested.
+- **The folds.** Every case is in exactly one, with all the cases that have its label, and its
+  `corrected` prediction comes from that fold's table. No fold is empty, and each counts just its
+  own cases. Predictions, outcomes and weights have no say in the dealing, and changing them in a
+  fold can't change its table. That the errors and the verdict come from those `corrected`
+  predictions is only tested, and so is which groups each fold gets.
+- **The verdict** is `:helps` only if the trial's error fell, and `:hurts` only if it rose. That goes
+  for folds too. Telling that from luck, and whether the groups agree, is only tested.
 
 ## What's only tested
 - That the frequencies are the best rising fit, against the textbook formula.
