@@ -63,3 +63,62 @@ These follow README.md and NOTES.md, but each could hurt a user. The worst is fi
    range beside one miss of weight 1,000 at 0.71. The p-value (0.001) and the bands still show it.
 6. **Should a table be able to promise certainty for what it never saw?** One that's fitted to 50
    misses at 0 makes `apply(0.9)` exactly 0. Its verdict is `unclear`.
+
+## 2027-01-09, of dc076ba
+No new bug was found. The code hasn't changed since the review above, so its bug and its six
+questions are still open.
+
+### What was tried
+This went where the review above didn't, again through a separate program that adds the package.
+- 20,000 sets built from known rates, half of them with weights up to 10,000 times apart. None broke
+  any of these:
+  - Asking about the opposite event gives the same scores and the mirrored table.
+  - Shuffling the cases, or giving them twice, keeps the miscalibration and the number of pools.
+  - Predictions that are replaced by their own curve get no miscalibration and no range.
+  - An event that was called impossible is in an overconfident range, and no ranges overlap.
+  - The folds' error is that of their `corrected` predictions, and rows survive being saved as text.
+  - Three scales of the weights give the same ranges, verdicts and points outside their bands.
+- False alarms, summed over every outcome of 400 honest sets of 6 to 10 cases, at significances from
+  0.05 to 0.8. `helps` in folds came at most 0.43 times as often as allowed. Ranges came at most
+  1.05 times as often, with just one seed for each outcome.
+- Sixteen calls at once, and a run on one core. The answers were the same to the last digit.
+- Sixteen kinds of a million cases, such as rare events, predictions that round to 0 or 1, and a
+  curve of 500,000 pools. `check` took 3 to 11 s, or up to 19 s with predictions below 1e-150 or
+  weights of 1e-315. Folds took about a second, also with ten patterns of labels.
+- Days that share their luck, weights that fade with age, and groups that gain nothing. See below.
+
+### For the owner to decide
+These follow README.md and NOTES.md, but each could hurt a user. The worst is first.
+1. **Should README.md warn that labels don't allow for rare bad days?** It recommends labels for
+   flights that share a day's weather. But in a spell without a storm, every day agrees that the
+   predictions are too high, and the table takes the storms' risk out. Only NOTES.md says that the
+   folds' promise about false alarms is for independent events. Here is how many of 400 drawn sets
+   got `helps`, with 100 flights a day, the day as the label, and every prediction the true overall
+   chance. The significance would suggest at most 20.
+
+   | Share of days with a storm | Late in a storm, and otherwise | 10 days | 30 | 60 | 100 | 365 |
+   |-|-|-|-|-|-|-|
+   | 50% | 90%, 10% | 1 | 0 | 0 | 0 | 0 |
+   | 5% | 90%, 10% | 53 | 75 | 17 | 3 | 1 |
+   | 2% | 90%, 2% | 69 | 182 | 109 | 40 | 0 |
+
+2. **Should a case of almost no weight let a table promise near certainty?** Take 3 misses at 0.2,
+   300 hits in 1,000 at 0.6, and 600 in 1,000 at 0.9. The final table leaves 0.2 at 0.2. Add one
+   *hit* at 0.2, of weight 1e-6, and 0.2 becomes 0.00000033, since the pool's frequency is no longer
+   exactly 0. Add 1,000 misses of that weight instead, and it becomes 0.001. All three get `helps`.
+   - Weights that fade with age do this by themselves. 200 sets were drawn, each of 20 cases a day
+     for three years, with true chances from 0.23 to 0.77, stated as 0.05 to 0.95. All got `helps`.
+     With weights that halve every 30 days, 94 final tables had an end row within 0.001 of 0 or 1.
+     The worst corrected 0.04745, and so everything below it, to 3e-11, where the truth was 0.23.
+     With 90 days it was 8 tables, and with a year, none.
+3. **Should a range take in predictions that were exactly right?** With 800 hits in 1,000 at 0.8, and
+   100 in 200 at 0.9, the overconfident range is from 0.8 to 0.9, with 0.82 stated and 0.75
+   observed. So it blames the 1,000, and makes a gap of 0.4 look like 0.07. With all 1,000 hits at
+   0.625, 750 in 1,000 at 0.75, and 500 in 1,000 at 0.875, the right ones are in an overconfident
+   range. Asked about the opposite event, the same cases are in an underconfident one.
+4. **Should groups that gain nothing count as groups?** Five days of 70 hits in 100 at 0.9 are
+   `unclear` in folds, for each of 400 seeds. Add five days of 100 misses at 0, which no table
+   changes, and 33 of those seeds give `helps`, because the signs are then drawn.
+5. **Should README.md say that memory grows with the rounds?** It gives only 110 MB for a million
+   cases. But `check` on 1,000 cases with a million rounds took 3.5 GB, and a significance of 1e-6
+   needs twice those rounds.
