@@ -1,6 +1,9 @@
 // A table mustn't trust a pool further than its cases allow.
-import calibration { Case, Correction, fit_in_folds, reliability_curve }
-import ./samples { hit, miss, repeated, rescaled }
+import calibration {
+  Case, Correction, FoldOptions, Options, fit_correction, fit_in_folds, reliability_curve,
+}
+import random
+import ./samples { Samples, cases_of, hit, miss, repeated, rescaled }
 
 const last_digits = 1e-15
 
@@ -30,4 +33,52 @@ test "a pool that one case outweighs counts as about one case, but not in the cu
   cases = repeated(0.7, 40, 100) + [miss(0.71, 1000.0)]
   expect final_table(cases).rows.map(row => row.corrected.to_fixed(6)) == ["0.452513"]
   expect reliability_curve(cases).map(pool => F64(pool.frequency)) == [40.0 / 1100.0]
+}
+
+// Returns the final table, each fold's, and the one that's judged on held-out cases.
+fn every_table(cases: [Case]) -> List<Correction> {
+  folded = fit_in_folds(cases, FoldOptions { folds: 2, rounds: 39 })
+  held_out = fit_correction(cases, Options { rounds: 39 })
+  folded.folds.map(fold => fold.correction) + [folded.final_correction, held_out.correction]
+}
+
+// So many cases can't show that anything is rarer than one in `count` + 1.
+fn expect_no_surer_than(count: F64, correction: Correction) {
+  for row in correction.rows {
+    expect row.corrected >= min(1.0 / (count + 1.0), row.lowest) - last_digits
+    expect row.corrected <= max(count / (count + 1.0), row.highest) + last_digits
+  }
+}
+
+test "a table is no surer than its heavy cases allow, whatever light ones join them" (
+  samples: Samples,
+  seed: Int,
+) {
+  var rng = random.new(seed)
+  heavy = cases_of(samples)
+  lightness = [1e-5, 1e-9, 1e-200][rng.below(3)]
+  light = heavy.flat_map(case => {
+    count = [0, 1, 200][rng.below(3)]
+    rescaled(repeated(case.prediction, min(rng.below(3), count), count), lightness)
+  })
+
+  // All the light cases together are worth less than one more.
+  folded = fit_in_folds(heavy + light, FoldOptions { folds: 2, rounds: 39 })
+  expect_no_surer_than(F64(heavy.size + 1), folded.final_correction)
+}
+
+test "weights that fade with age leave no table surer than its recent cases allow" (seed: Int) {
+  var rng = random.new(seed)
+  half_life = [1.0, 7.0, 30.0][rng.below(3)]
+  cases = List.filled_by(1000, age => {
+    prediction = 0.05 + 0.9 * rng.float()
+    Case {
+      prediction,
+      happened: rng.chance(0.2 + 0.6 * prediction),
+      weight: 0.5.pow(F64(age) / half_life),
+    }
+  })
+
+  // Whichever days a pool takes, they're worth no more cases than three half-lives have days.
+  for correction in every_table(cases) { expect_no_surer_than(3.0 * half_life, correction) }
 }

@@ -18,6 +18,11 @@ fn outcome(case: Case) -> F64 {
 
 fn frequency(cases: [Case]) -> F64 { mean(cases, outcome) }
 
+// Kish's effective sample size.
+fn effective_size(cases: [Case]) -> F64 {
+  weight(cases).powi(2) / cases.sum(case => case.weight.powi(2))
+}
+
 fn thousandths(number: F64) -> F64 { (number * 1000.0).round() }
 
 // Joins neighboring groups until their frequencies rise.
@@ -143,7 +148,7 @@ fn with_tips_cut_off(piece: [Case], is_strong: fn([Case]) -> Bool) -> List<Part>
   parts + [Part { cases: rest, lean: if stands_alone { lean(rest) } else { lean(piece) } }]
 }
 
-// Kish's effective sample size, times the Kullback-Leibler divergence.
+// The effective size, times the Kullback-Leibler divergence.
 fn evidence(piece: [Case]) -> F64 {
   if lean(piece) == 0 { return 0.0 }
   stated = mean(piece, case => case.prediction)
@@ -154,7 +159,7 @@ fn evidence(piece: [Case]) -> F64 {
     divergence += (1.0 - observed) * ((1.0 - observed) / (1.0 - stated)).ln()
   }
 
-  weight(piece).powi(2) / piece.sum(case => case.weight.powi(2)) * divergence
+  effective_size(piece) * divergence
 }
 
 // Returns the overconfident ranges, and the underconfident ones.
@@ -193,10 +198,10 @@ pub fn ranges(cases: [Case], options: Options) -> (List<Range>, List<Range>) {
 // Returns the lowest and highest prediction of each row, and what they become.
 pub fn rows(fitting: [Case]) -> List<(F64, F64, F64)> {
   doubted = pools(fitting).map(pool => {
-    if pool.any(case => case.happened != pool[0].happened) { return copy pool }
-    n = F64(pool.size)
+    n = effective_size(pool)
     stated = mean(pool, case => case.prediction)
-    value = if pool[0].happened { max(n / (n + 1.0), stated) } else { min(1.0 / (n + 1.0), stated) }
+    value = frequency(pool).clamp(min(1.0 / (n + 1.0), stated), max(n / (n + 1.0), stated))
+    if value.is_near(frequency(pool), 1e-13) { return copy pool }
 
     // A hit and a miss stand in for the pool, with its ends, its new value and its new weight.
     total = weight(pool) + weight(pool) / n
