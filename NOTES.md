@@ -39,6 +39,8 @@
 - Overconfidence is measured from one half, and not from the base rate.
 - The limit for equal numbers also applies when every weight is 1, or rescaling could change a
   finding.
+- A pool counts as moved, and so weighs more in a join, only if its value doesn't count as equal to
+  its frequency.
 - In a report, the curve, the scores, the bands and the ranges use all the cases. Only the
   correction leaves the held-out ones out, and it isn't fitted again afterward.
 - A simulated score, gain or piece of evidence ties with the real one if they're within about 1e-7

@@ -165,13 +165,16 @@ For a table that corrects 0.1 to 0.05 and 0.3 to 0.2:
 
 ## How the correction is fitted
 Each pool of the fitting cases becomes a row, which is corrected to the pool's frequency. But a few
-cases can't settle that something never or always happens. So for a pool of n cases:
-- If its frequency is 0, its value is the lesser of 1 / (n + 1) and the weighted mean of its
-  predictions. Nineteen misses at 0.1 become 0.05, and nine misses at 0.001 stay at 0.001.
-- If its frequency equals 1, its value is the greater of n / (n + 1) and that mean. Four hits at 0.6
-  become 0.8, and nine hits at 0.999 stay at 0.999.
-- If the table then wouldn't rise, neighbors are joined. The pool goes in at its new value, and
-  weighs one average case more than its own cases do.
+cases can't settle that something almost never or almost always happens. A pool counts as n cases,
+where n is the square of its total weight over the sum of its squared weights. With equal weights,
+that's just their number, and very light cases add almost nothing. Its stated mean is the weighted
+mean of its predictions. These rules go for every fitted table, held out, in folds or final:
+- Whatever its outcomes, a pool's value is at least the lesser of 1 / (n + 1) and its stated mean.
+  Nineteen misses at 0.1 become 0.05, and nine misses at 0.001 stay at 0.001.
+- It's at most the greater of n / (n + 1) and that mean. Four hits at 0.6 become 0.8, and nine hits
+  at 0.999 stay at 0.999.
+- If the table then wouldn't rise, neighbors are joined. A pool that was moved goes in at its new
+  value, and weighs one average case more, which is 1 / n of its own weight.
 
 So each row's value lies between how often its fitting cases happened and what they stated on
 average, both weighted, apart from rounding.
@@ -268,6 +271,7 @@ the errors are right, or that a fault is ever found. Those are only tested.
 - The folds' dealing, tables, errors and verdict, and the final table, against that plain version.
 - That each dealing is as likely as another, and that renaming labels changes nothing.
 - That each fitted row is between what happened and what was stated, with extreme numbers too.
+- That light or fading weights leave no row surer than its heavy cases allow.
 - That a glaring fault gets a range, among any number of predictions that were exactly right.
 - That chance is mistaken for a finding no more often than the significance allows, against binomial
   probabilities and by counting false alarms on hundreds of sets of honest predictions. For

@@ -176,9 +176,9 @@ pub fn pool_sorted(sorted: [Case]) -> List<Pool> {
   tallies.map(tally => tally.pool())
 }
 
-// A curve usually ends in pools where nothing or everything happened, often of just a few cases.
-// Taken as a forecast, that would be overconfident itself, so each of those pools is moved toward
-// what its cases stated. The weights in the result are only right in proportion to each other.
+// A curve usually ends in pools that are nearer to certainty than their few cases can show. Taken
+// as a forecast, that would be overconfident itself, so each such pool is moved toward what its
+// cases stated. The weights in the result are only right in proportion to each other.
 pub fn softened(curve: [Pool], sorted: [Case]) -> List<Pool> {
   proved require rises(curve) and counts(curve, sorted.size)
   claim rises(result) and (result.size > 0) == (curve.size > 0)
@@ -201,20 +201,12 @@ pub fn softened(curve: [Pool], sorted: [Case]) -> List<Pool> {
   tallies.map(tally => tally.pool())
 }
 
-// A pool with just one outcome gets an imaginary case, of its average weight. That moves it as far
-// as one with the other outcome would, but never past what its `own` cases stated.
+// A pool that's moved gets an imaginary case, of its average weight.
 fn doubted(pool: Pool, own: [Case], doublings: Int) -> Tally {
+  count = effective_count(own)
+  frequency = supported(pool.frequency, count, mean_prediction(pool, own))
   var weight = pool.weight.ldexp(doublings), happened = pool.happened_weight.ldexp(doublings)
-  var frequency = pool.frequency
-  if frequency == 0.0 or are_equal(frequency, 1.0) {
-    count = F64(pool.count)
-    stated = mean_prediction(pool, own)
-    frequency = if frequency == 0.0 {
-      min(1.0 / (count + 1.0), stated)
-    } else {
-      max(count / (count + 1.0), stated)
-    }
-
+  if not are_equal(frequency, pool.frequency) {
     weight += weight / count
     happened = frequency * weight
   }
@@ -227,6 +219,33 @@ fn doubted(pool: Pool, own: [Case], doublings: Int) -> Tally {
     missed: Sum(weight - happened),
     frequency,
   }
+}
+
+// So many cases can't show that either outcome is rarer than one in `count` + 1, unless they said
+// so.
+fn supported(frequency: Probability, count: F64, stated: Probability) -> Probability {
+  claim min(frequency, stated) <= result <= max(frequency, stated)
+
+  least = 1.0 / (count + 1.0)
+  most = count / (count + 1.0)
+  if frequency < least and frequency < stated { return min(least, stated) }
+  if frequency > most and frequency > stated { return max(most, stated) }
+  frequency
+}
+
+// The number of equally weighted cases that would say as much as these do. It's exact if their
+// weights are equal, and otherwise right to about its last digit, since a row's value rests on it.
+fn effective_count(own: [Case]) -> F64 {
+  var heaviest = 0.0, total = Sum(), squares = Sum()
+  for case in own { heaviest = max(heaviest, case.weight) }
+  for case in own {
+    // Weights become shares before they're squared, or they could overflow or underflow.
+    share = case.weight / heaviest
+    total.add(share)
+    squares.add(share * share)
+  }
+
+  total.value() * (total.value() / squares.value())
 }
 
 // Returns the frequency that the pool's `own` cases predicted, which is their weighted mean.

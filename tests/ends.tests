@@ -72,6 +72,12 @@ test "so is a longer run of either outcome, whatever its cases weigh" {
   expect_rows(fitted_to(rescaled(high, weight)).rows, [(0.8, 0.9, 1.0 - upsets)])
 }
 
+test "a pool of unequal weights is joined as the number of cases that it's worth" {
+  // The misses are worth 36 / 12 cases, so they go in at 1 / 4, and weigh 8.
+  cases = repeated(0.3, 0, 3) + [miss(0.3, 3.0)] + repeated(0.4, 2, 20)
+  expect_rows(fitted_to(rescaled(cases, each(1.0, 0.1))).rows, [(0.3, 0.4, 4.0 / 28.0)])
+}
+
 test "a hit that was stated above the pool below keeps its own row" {
   cases = repeated(0.8, 5, 6) + [hit(0.9)]
   expect_rows(fitted_to(cases).rows, [(0.8, 0.8, 5.0 / 6.0), (0.9, 0.9, 0.9)])

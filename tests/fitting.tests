@@ -35,9 +35,11 @@ test "a run gets one imaginary case of its average weight, however long it is" {
     == [(high, high, max(F64(count) / F64(count + 1), high))]
 }
 
-test "a pool with both outcomes gets no imaginary case, however rare one of them is" {
-  cases = [hit(0.1), miss(0.1, 1e12 - 1.0), hit(0.9, 1e12 - 1.0), miss(0.9)]
-  expect fitted_rows(cases) == [(0.1, 0.1, 1e-12), (0.9, 0.9, 0.999999999999)]
+test "a rare outcome is believed if many cases show it, but not if one heavy case does" {
+  many = repeated(0.1, 1, 20_000) + repeated(0.9, 19_999, 20_000)
+  expect fitted_rows(many) == [(0.1, 0.1, 0.00005), (0.9, 0.9, 0.99995)]
+  heavy = [hit(0.1), miss(0.1, 1e12 - 1.0), hit(0.9, 1e12 - 1.0), miss(0.9)]
+  expect fitted_rows(heavy) == [(0.1, 0.1, 0.1), (0.9, 0.9, 0.9)]
 }
 
 test "one lucky hit at the top joins the pool below" {

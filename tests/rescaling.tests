@@ -103,7 +103,7 @@ test "a pool that grows by one prediction at a time doesn't drift from its equal
 }
 
 test "a frequency that's 1 apart from rounding isn't corrected to certainty" {
-  (stated, corrected) = each((0.6, 2.0 / 3.0), (0.9, 0.9))
+  (stated, corrected) = each((0.4, 0.5), (0.6, 0.6), (0.9, 0.9))
   cases = rescaled([hit(stated, 1e16), miss(stated), hit(0.5)], each(1.0, 0.1))
   rows = fit_correction(cases, Options { hold_out: :last(1) }).correction.rows
   expect rows[0].corrected.is_near(corrected, last_digits)
