@@ -82,3 +82,31 @@ test "weights that fade with age leave no table surer than its recent cases allo
   // Whichever days a pool takes, they're worth no more cases than three half-lives have days.
   for correction in every_table(cases) { expect_no_surer_than(3.0 * half_life, correction) }
 }
+
+test "one lucky case doesn't set a table's end" {
+  rare = repeated(0.01, 30, 10_000) + [hit(0.011)]
+  expect_corrections(rare, [0.01, 0.011], [0.003, 0.011])
+  expect final_table(rare).apply_within_span(0.3) == 0.3
+
+  common = repeated(0.99, 9970, 10_000) + [miss(0.989)]
+  expect_corrections(common, [0.99, 0.989], [0.997, 0.989])
+}
+
+test "pools of under ten cases at the top are capped, unless one of ten is above them" {
+  below = repeated(0.1, 50, 1000) + repeated(0.2, 2, 4)
+  factor = each(1.0, 0.1)
+  predictions = [0.1, 0.2, 0.3]
+  expect_corrections(rescaled(below + repeated(0.3, 7, 9), factor), predictions, [0.05, 0.2, 0.3])
+  expect_corrections(rescaled(below + repeated(0.3, 8, 10), factor), predictions, [0.05, 0.5, 0.8])
+}
+
+test "a capped pool is joined at its cap, and weighs one average case more" {
+  rows = final_table(repeated(0.6, 900, 1000) + repeated(0.7, 3, 3)).rows
+  expect rows.map(row => (F64(row.lowest), F64(row.highest))) == [(0.6, 0.7)]
+  expect rows[0].corrected.is_near(902.8 / 1004.0, last_digits)
+}
+
+test "a thin pool may still pull an end in, and is trusted if every pool is thin" {
+  expect_corrections(repeated(0.1, 50, 1000) + repeated(0.9, 2, 4), [0.9], [0.5])
+  expect_corrections(repeated(0.6, 5, 5), [0.6], [5.0 / 6.0])
+}
