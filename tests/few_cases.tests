@@ -1,9 +1,9 @@
 // A table mustn't trust a pool further than its cases allow.
 import calibration {
-  Case, Correction, FoldOptions, Options, fit_correction, fit_in_folds, reliability_curve,
+  Case, Correction, FoldOptions, Options, Pool, fit_correction, fit_in_folds, reliability_curve,
 }
 import random
-import ./samples { Samples, cases_of, hit, miss, repeated, rescaled }
+import ./samples { Samples, cases_of, hit, miss, repeated, rescaled, with_runs }
 
 const last_digits = 1e-15
 
@@ -35,11 +35,20 @@ test "a pool that one case outweighs counts as about one case, but not in the cu
   expect reliability_curve(cases).map(pool => F64(pool.frequency)) == [40.0 / 1100.0]
 }
 
-// Returns the final table, each fold's, and the one that's judged on held-out cases.
-fn every_table(cases: [Case]) -> List<Correction> {
+// Returns the final table, each fold's and the held-out trial's, with the cases that fitted them.
+fn every_table(cases: [Case]) -> List<(Correction, List<Case>)> {
   folded = fit_in_folds(cases, FoldOptions { folds: 2, rounds: 39 })
-  held_out = fit_correction(cases, Options { rounds: 39 })
-  folded.folds.map(fold => fold.correction) + [folded.final_correction, held_out.correction]
+  tested = fit_correction(cases, Options { rounds: 39 })
+  [
+    (folded.final_correction, copy cases),
+    (folded.folds[0].correction, those(cases, at => folded.cases[at].fold != 0)),
+    (folded.folds[1].correction, those(cases, at => folded.cases[at].fold != 1)),
+    (tested.correction, those(cases, at => not tested.is_held_out[at])),
+  ]
+}
+
+fn those(cases: [Case], is_wanted: fn(Int) -> Bool) -> List<Case> {
+  List.filled_by(cases.size, at => at).filter(at => is_wanted(at)).map(at => cases[at])
 }
 
 // So many cases can't show that anything is rarer than one in `count` + 1.
@@ -80,7 +89,7 @@ test "weights that fade with age leave no table surer than its recent cases allo
   })
 
   // Whichever days a pool takes, they're worth no more cases than three half-lives have days.
-  for correction in every_table(cases) { expect_no_surer_than(3.0 * half_life, correction) }
+  for (correction, _) in every_table(cases) { expect_no_surer_than(3.0 * half_life, correction) }
 }
 
 test "one lucky case doesn't set a table's end" {
@@ -109,4 +118,54 @@ test "a capped pool is joined at its cap, and weighs one average case more" {
 test "a thin pool may still pull an end in, and is trusted if every pool is thin" {
   expect_corrections(repeated(0.1, 50, 1000) + repeated(0.9, 2, 4), [0.9], [0.5])
   expect_corrections(repeated(0.6, 5, 5), [0.6], [5.0 / 6.0])
+}
+
+fn members(pool: Pool, cases: [Case]) -> List<Case> {
+  cases.filter(case => pool.lowest <= case.prediction <= pool.highest)
+}
+
+// This is exact for whole weights.
+fn is_worth_ten(cases: [Case]) -> Bool {
+  cases.sum(case => case.weight).powi(2) >= 10.0 * cases.sum(case => case.weight.powi(2))
+}
+
+fn stated(cases: [Case]) -> F64 {
+  cases.sum(case => case.weight * case.prediction) / cases.sum(case => case.weight)
+}
+
+// A table may go as far out as ten cases have shown, or as far as its end pool said, but no
+// further.
+fn expect_ends_borne_out(cases: [Case]) {
+  for (correction, fitting) in every_table(cases) {
+    curve = reliability_curve(fitting)
+    shown = curve.filter(pool => is_worth_ten(members(pool, fitting))).map(pool => pool.frequency)
+    if shown.is_empty() { continue }
+    least = min(shown[0], stated(members(curve[0], fitting)))
+    most = max(shown[shown.size - 1], stated(members(curve[curve.size - 1], fitting)))
+    expect least - 1e-13 <= correction.apply(0.0) and correction.apply(1.0) <= most + 1e-13
+  }
+}
+
+test "thin pools never push a table's end further out than they stated" (seed: Int) {
+  expect_ends_borne_out(with_runs(seed))
+}
+
+test "that holds in a calm season, and in its mirror image" (seed: Int) {
+  var rng = random.new(seed)
+  heaviest = [1, 4, 200][rng.below(3)]
+  calm = List.filled_by(500, _ => {
+    prediction = 0.02 + 0.28 * rng.float()
+    Case {
+      prediction,
+      happened: rng.chance(prediction / 1.5),
+      weight: F64(1 + rng.below(1 + rng.below(heaviest))),
+    }
+  })
+
+  expect_ends_borne_out(calm)
+  expect_ends_borne_out(calm.map(case => Case {
+    ..case,
+    prediction: 1.0 - case.prediction,
+    happened: not case.happened,
+  }))
 }

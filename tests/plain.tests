@@ -197,10 +197,15 @@ pub fn ranges(cases: [Case], options: Options) -> (List<Range>, List<Range>) {
 
 // Returns the lowest and highest prediction of each row, and what they become.
 pub fn rows(fitting: [Case]) -> List<(F64, F64, F64)> {
-  doubted = pools(fitting).map(pool => {
+  curve = pools(fitting)
+  is_solid = curve.map(pool => effective_size(pool) >= 10.0)
+  doubted = List.filled_by(curve.size, at => {
+    pool = curve[at]
     n = effective_size(pool)
     stated = mean(pool, case => case.prediction)
-    value = frequency(pool).clamp(min(1.0 / (n + 1.0), stated), max(n / (n + 1.0), stated))
+    var value = frequency(pool).clamp(min(1.0 / (n + 1.0), stated), max(n / (n + 1.0), stated))
+    if is_solid.has(true) and not is_solid[at..].has(true) { value = min(value, stated) }
+    if is_solid.has(true) and not is_solid[..at + 1].has(true) { value = max(value, stated) }
     if value.is_near(frequency(pool), 1e-13) { return copy pool }
 
     // A hit and a miss stand in for the pool, with its ends, its new value and its new weight.
