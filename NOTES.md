@@ -29,6 +29,8 @@
 9. Within a table's span, `apply` and `apply_within_span` give exactly the same number. The span is
    from the first row's lowest to the last row's highest, including both, compared exactly.
 10. A table that's restored from its rows answers exactly as the one that was saved, both ways.
+11. Thin pools at a table's end never push it further out than they stated, unless every pool is
+    thin.
 
 ## Other rules that a user would notice
 - A weight says how much one event matters, and not how many times it occurred. The ranges use the
@@ -39,6 +41,7 @@
 - Overconfidence is measured from one half, and not from the base rate.
 - The limit for equal numbers also applies when every weight is 1, or rescaling could change a
   finding.
+- Whether a pool is thin is decided on the fitting cases' curve, before any are moved or joined.
 - A pool counts as moved, and so weighs more in a join, only if its value doesn't count as equal to
   its frequency.
 - In a report, the curve, the scores, the bands and the ranges use all the cases. Only the

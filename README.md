@@ -173,11 +173,19 @@ mean of its predictions. These rules go for every fitted table, held out, in fol
   Nineteen misses at 0.1 become 0.05, and nine misses at 0.001 stay at 0.001.
 - It's at most the greater of n / (n + 1) and that mean. Four hits at 0.6 become 0.8, and nine hits
   at 0.999 stay at 0.999.
+- A pool is thin if n is below 10, and doesn't count as equal to it. After the rules above, thin
+  pools above the last pool that isn't thin are capped at their own stated means. Thin pools below
+  the first that isn't are raised to theirs, if they're lower. So beside 30 hits in 10,000 at 0.01,
+  one hit at 0.011 stays at 0.011. If every pool is thin, this doesn't apply.
 - If the table then wouldn't rise, neighbors are joined. A pool that was moved goes in at its new
   value, and weighs one average case more, which is 1 / n of its own weight.
 
 So each row's value lies between how often its fitting cases happened and what they stated on
-average, both weighted, apart from rounding.
+average, both weighted, apart from rounding. And thin pools never push a table's end further out
+than they stated, unless every pool is thin.
+
+**A pool of ten or more can still be lucky.** With 8 hits in 10 at 0.3 as its top pool, a table
+corrects 0.3 to 0.8, and `apply` gives that for every higher prediction too.
 
 **A bold prediction can be left as it was,** however few cases bear it out. One hit at 0.99, alone
 in its pool, stays at 0.99. Predictions of exactly 0 that all missed, alone in their pool, stay at
@@ -271,7 +279,8 @@ the errors are right, or that a fault is ever found. Those are only tested.
 - The folds' dealing, tables, errors and verdict, and the final table, against that plain version.
 - That each dealing is as likely as another, and that renaming labels changes nothing.
 - That each fitted row is between what happened and what was stated, with extreme numbers too.
-- That light or fading weights leave no row surer than its heavy cases allow.
+- That light or fading weights leave no row surer than its heavy cases allow, and that thin pools
+  never push a table's end further out than they stated.
 - That a glaring fault gets a range, among any number of predictions that were exactly right.
 - That chance is mistaken for a finding no more often than the significance allows, against binomial
   probabilities and by counting false alarms on hundreds of sets of honest predictions. For

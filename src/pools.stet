@@ -7,6 +7,9 @@ import ./rounding {
 
 part pools_lemmas
 
+// A pool that's worth fewer cases than this is thin.
+const enough_cases = 10.0
+
 // All the cases whose predictions are from `lowest` to `highest`, including both.
 pub data Pool {
   lowest: Probability,
@@ -176,9 +179,9 @@ pub fn pool_sorted(sorted: [Case]) -> List<Pool> {
   tallies.map(tally => tally.pool())
 }
 
-// A curve usually ends in pools that are nearer to certainty than their few cases can show. Taken
-// as a forecast, that would be overconfident itself, so each such pool is moved toward what its
-// cases stated. The weights in the result are only right in proportion to each other.
+// A curve usually ends in pools that are further out than their few cases can show. Taken as a
+// forecast, that would be overconfident itself, so each such pool is moved toward what its cases
+// stated. The weights in the result are only right in proportion to each other.
 pub fn softened(curve: [Pool], sorted: [Case]) -> List<Pool> {
   proved require rises(curve) and counts(curve, sorted.size)
   claim rises(result) and (result.size > 0) == (curve.size > 0)
@@ -188,26 +191,61 @@ pub fn softened(curve: [Pool], sorted: [Case]) -> List<Pool> {
   (_, exponent) = curve.sum(pool => pool.weight).frexp()
   doublings = 1020 - exponent
 
-  var tallies = List<Tally>(), start = 0
+  // If every pool is thin, none is in a thin end.
+  supports = supports_of(curve, sorted)
+  first_solid = supports.find_where(support => not support.is_thin()) else 0
+  last_solid = supports.find_last_where(support => not support.is_thin()) else curve.size - 1
+
+  var tallies = List<Tally>()
   for at, pool in curve {
     invariant rises(pools_of(tallies)) and (tallies.size > 0) == (at > 0)
     invariant at == 0 or every tally in tallies { tally.highest <= curve[at - 1].highest }
-    invariant case_count(tallies) == start == curve[..at].sum(done => done.count)
+    invariant case_count(tallies) == curve[..at].sum(done => done.count)
 
-    push_rising(edit tallies, doubted(pool, sorted[start..start + pool.count], doublings))
-    start += pool.count
+    place: Place = if at < first_solid {
+      :thin_bottom
+    } else if at > last_solid {
+      :thin_top
+    } else {
+      :inside
+    }
+
+    push_rising(edit tallies, doubted(pool, supports[at], place, doublings))
   }
 
   tallies.map(tally => tally.pool())
 }
 
+// How many cases a pool is worth, and their weighted mean prediction.
+data Support { count: F64, stated: Probability }
+
+// Where a pool is, beside those that aren't thin.
+type Place = thin_bottom | inside | thin_top
+
+fn Support.is_thin(self) -> Bool { is_above(enough_cases, @count) }
+
+fn supports_of(curve: [Pool], sorted: [Case]) -> List<Support> {
+  proved require counts(curve, sorted.size)
+  claim result.size == curve.size
+
+  var supports = List<Support>(), start = 0
+  for at, pool in curve {
+    invariant supports.size == at and start == curve[..at].sum(done => done.count)
+
+    own = sorted[start..start + pool.count]
+    supports.push(Support { count: effective_count(own), stated: mean_prediction(pool, own) })
+    start += pool.count
+  }
+
+  supports
+}
+
 // A pool that's moved gets an imaginary case, of its average weight.
-fn doubted(pool: Pool, own: [Case], doublings: Int) -> Tally {
-  count = effective_count(own)
-  frequency = supported(pool.frequency, count, mean_prediction(pool, own))
+fn doubted(pool: Pool, support: Support, place: Place, doublings: Int) -> Tally {
+  frequency = supported(pool.frequency, support, place)
   var weight = pool.weight.ldexp(doublings), happened = pool.happened_weight.ldexp(doublings)
   if not are_equal(frequency, pool.frequency) {
-    weight += weight / count
+    weight += weight / support.count
     happened = frequency * weight
   }
 
@@ -221,11 +259,18 @@ fn doubted(pool: Pool, own: [Case], doublings: Int) -> Tally {
   }
 }
 
-// So many cases can't show that either outcome is rarer than one in `count` + 1, unless they said
-// so.
-fn supported(frequency: Probability, count: F64, stated: Probability) -> Probability {
-  claim min(frequency, stated) <= result <= max(frequency, stated)
+// Returns the pool's frequency, or the nearest value to it that its cases bear out.
+fn supported(frequency: Probability, support: Support, place: Place) -> Probability {
+  claim min(frequency, support.stated) <= result <= max(frequency, support.stated)
+  claim if place is :thin_bottom { result >= support.stated }
+  claim if place is :thin_top { result <= support.stated }
 
+  // An end's value goes to every prediction beyond it, so a thin pool's luck mustn't push that out.
+  Support { count, stated } = support
+  if place is :thin_bottom and frequency < stated { return stated }
+  if place is :thin_top and frequency > stated { return stated }
+
+  // These cases can't show that an outcome is rarer than one in `count` + 1.
   least = 1.0 / (count + 1.0)
   most = count / (count + 1.0)
   if frequency < least and frequency < stated { return min(least, stated) }

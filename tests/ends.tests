@@ -73,9 +73,14 @@ test "so is a longer run of either outcome, whatever its cases weigh" {
 }
 
 test "a pool of unequal weights is joined as the number of cases that it's worth" {
-  // The misses are worth 36 / 12 cases, so they go in at 1 / 4, and weigh 8.
-  cases = repeated(0.3, 0, 3) + [miss(0.3, 3.0)] + repeated(0.4, 2, 20)
-  expect_rows(fitted_to(rescaled(cases, each(1.0, 0.1))).rows, [(0.3, 0.4, 4.0 / 28.0)])
+  // These misses are worth 576 / 48 cases, so they go in at 1 / 13, and weigh 26.
+  factor = each(1.0, 0.1)
+  solid = repeated(0.3, 0, 12) + rescaled(repeated(0.3, 0, 4), 3.0) + repeated(0.4, 1, 20)
+  expect_rows(fitted_to(rescaled(solid, factor)).rows, [(0.3, 0.4, 3.0 / 46.0)])
+
+  // These are worth 36 / 12, so they're thin. They go in at 0.3, and weigh 8.
+  thin = repeated(0.3, 0, 3) + [miss(0.3, 3.0)] + repeated(0.4, 2, 20)
+  expect_rows(fitted_to(rescaled(thin, factor)).rows, [(0.3, 0.4, 4.4 / 28.0)])
 }
 
 test "a hit that was stated above the pool below keeps its own row" {

@@ -278,6 +278,22 @@ test "a run whose mean equals its neighbor's frequency shares its row, at any sc
   expect rows.map(row => (F64(row.lowest), F64(row.highest))) == [(0.05, 0.2), (0.8, 0.95)]
 }
 
+test "a pool that's worth exactly ten cases isn't thin, at any scale" {
+  // The weights total 20, and their squares 40.
+  top = rescaled(repeated(0.3, 3, 3), 3.0) + [hit(0.3, 2.0)] + repeated(0.3, 5, 9)
+  cases = rescaled(repeated(0.1, 5, 100) + top + [hit(0.5)], F64(each(1..=30)) / 10.0)
+  rows = fit_correction(cases, Options { hold_out: :last(1) }).correction.rows
+  expect rows[1].corrected.is_near(0.8, last_digits)
+}
+
+test "a pool that's exactly at its limit isn't moved, and so weighs no more, at any scale" {
+  // The upper pool is worth two cases, and a third of it happened. The miss goes in at 0.4.
+  cases = [miss(0.4), hit(0.5), hit(0.5), miss(0.5, 4.0), hit(0.5)]
+  options = Options { hold_out: :last(1) }
+  rows = fit_correction(rescaled(cases, F64(each(1..=30)) / 10.0), options).correction.rows
+  expect rows.size == 1 and rows[0].corrected.is_near(2.8 / 8.0, last_digits)
+}
+
 test "a tiny weight times a tiny prediction isn't lost" {
   factor = each(1e-280, 5e-324)
   expect_correction_kept([miss(1e-200), miss(3e-200), hit(0.5), miss(0.5)], factor)
