@@ -79,6 +79,13 @@ others. **Prefer it to `fit_correction` and `report.fitted` when you decide whet
 - If some cases share their luck, as flights share a day's weather. Give those the same label, which
   is any whole number. They're then one group, wherever they are in the list, and stay in one fold.
 
+**Labels don't allow for rare bad days.** Say that storms come on 2% of days, and make 90% of
+flights late instead of 2%, so that 0.0376 is an honest prediction. In 30 days without a storm,
+every day agrees that it's too high. The verdict is `:helps`, and the table corrects it to 0.02,
+which takes the storms' risk out. No verdict can show a risk that the cases never met, so **the
+cases must include several bad days.** The promise about false alarms is for independent events,
+with labels or without.
+
 ```stet
 import stats/calibration { Case }
 

@@ -94,6 +94,13 @@ test "cases that share their day's luck don't count as separate evidence" {
   }
 }
 
+test "a spell without a storm gets a table that takes the risk out, as README.md warns" {
+  cases = blocks(30, _ => repeated(0.0376, 2, 100))
+  folded = fit_in_folds(cases, labels: in_blocks(cases, 100))
+  expect folded.trial.verdict == :helps
+  expect_table(folded.final_correction, [0.0376], [0.02])
+}
+
 test "tables that are wrong for each other's folds hurt, if there are enough groups to tell" {
   cases = repeated(0.5, 800, 1000) + repeated(0.5, 200, 1000)
   folded = in_order(cases, 2)
