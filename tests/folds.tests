@@ -125,6 +125,16 @@ test verdict_for_groups {
   6, 2   => :unclear
 }
 
+test "days that no table changes don't let the seed decide" {
+  set_time_limit(120s)
+  (days, verdict) = each((5, Verdict.unclear), (6, Verdict.helps))
+  cases = blocks(days, _ => repeated(0.9, 70, 100)) + repeated(0.0, 0, 500)
+  for seed in 0..400 {
+    trial = fit_in_folds(cases, FoldOptions { seed }, in_blocks(cases, 100)).trial
+    expect trial.verdict == verdict and trial.count == 100 * (days + 5)
+  }
+}
+
 const seven_labels: List<Int> = [7, 3, 7, 9, 3, 5, 1]
 
 test "each case is told its group's fold" {
