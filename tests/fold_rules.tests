@@ -1,7 +1,7 @@
 // What has to hold of folds for any cases, and how often their advice is right.
-import calibration { Case, Dealing, FoldOptions, fit_in_folds }
+import calibration { Case, Dealing, FoldOptions, Verdict, fit_in_folds }
 import random
-import ./samples { Samples, WildSamples, cases_of, drawn, wild_cases_of }
+import ./samples { Samples, WildSamples, cases_of, drawn, repeated, rescaled, wild_cases_of }
 
 test "replacing a fold's cases changes neither the dealing nor its table" (
   samples: Samples,
@@ -46,6 +46,36 @@ test "errors and corrected predictions are from 0 to 1, even for extreme numbers
     ((before, after)) => 0.0 <= before <= 1.0 + 1e-15 and 0.0 <= after <= 1.0 + 1e-15
   )
   expect folded.cases.all(case => 0.0 <= case.corrected <= 1.0)
+}
+
+// Each day is a fold, so more days don't change how the others are dealt.
+fn verdict_by_day(days: [List<Case>], options: FoldOptions) -> Verdict {
+  cases = days.flat_map(day => day)
+  labels = List.filled_by(days.size, at => List.filled(days[at].size, at)).flat_map(day => day)
+  fit_in_folds(cases, FoldOptions { ..options, folds: days.size }, labels).trial.verdict
+}
+
+test "groups that no table changes have no say in the verdict" {
+  set_time_limit(120s)
+  var met = Set<Verdict>()
+  for seed in 0..300 {
+    var rng = random.new(seed)
+    days = List.filled_by(rng.between(2, 10), _ => repeated(0.9, rng.between(20, 46), 50))
+
+    // These are exactly right, though with some weights a table's last digit says otherwise.
+    tenths = [0, 1, 3, 10][rng.below(4)]
+    idle = List.filled_by(rng.between(2, 12), _ => {
+      rescaled(repeated(F64(tenths) / 10.0, tenths, 10), [1.0, 0.1, 0.7][rng.below(3)])
+    })
+
+    (significance, rounds) = [(0.05, 39), (0.05, 199), (0.25, 15)][rng.below(3)]
+    options = FoldOptions { significance, rounds, seed }
+    verdict = verdict_by_day(days, options)
+    expect verdict_by_day(days + idle, options) == verdict
+    met.add(verdict)
+  }
+
+  expect met.has(:helps) and met.has(:unclear)
 }
 
 // Returns how many of the seeds up to `tries` draw cases that a correction is said to help.

@@ -318,7 +318,9 @@ pub fn trial_in_groups(cases: [Case], new: [F64], labels: [Int], options: Option
   })
 
   // Other signs do as well if the groups that they turn around had gained nothing between them.
-  group_gains = groups(labels).map(group => group.sum(at => gains[at]))
+  group_gains = groups(labels)
+    .filter(group => group.any(at => not new[at].is_near(cases[at].prediction, 1e-13)))
+    .map(group => group.sum(at => gains[at]))
   tie = 1e-7 * gains.sum(gain => gain.abs())
   others = other_signs(group_gains.size, options)
   as_good = others.count(is_turned => {
