@@ -73,6 +73,8 @@
   would come at most half as often as the significance. `hurts` is the mirror image.
 - If there are at most rounds + 1 ways to give signs to the groups' gains, all of them are tried, so
   the seed can't make a handful of groups agree. Otherwise each round draws one.
+- A group has no part in either of those if each of its corrected predictions counts as equal to
+  what was stated. One that's changed takes part, even if it breaks even.
 - The groups' total also ties with one of other signs if it could reach that one, were each corrected
   prediction another number that counts as equal. That only matters where corrections are tiny
   beside their predictions, as they are very near 1.

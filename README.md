@@ -123,11 +123,13 @@ verdict: helps
 
 The verdict is `:helps` if the error fell, the gain beats luck as in the held-out trial, and the
 groups agree. They agree if, were each group's gain as likely to have had the other sign, a total
-this high would come at most half as often as the significance. `:hurts` is the mirror image.
+this high would come at most half as often as the significance. `:hurts` is the mirror image. A
+group with no prediction changed by its fold's table has no part in whether they agree, though it's
+still dealt, and counts in the errors.
 
 - **The final table wasn't itself judged.** The verdict is about the folds' tables.
 - **A handful of groups gives `:unclear`,** however many cases they hold. At the default
-  significance, any other verdict takes at least six.
+  significance, any other verdict takes at least six that a table changed.
 - **The full report still treats events as independent,** and so does `fit_correction`. Neither
   takes labels.
 - Choose labels without looking at the outcomes. Groups that are picked to have matching outcomes
@@ -285,6 +287,7 @@ the errors are right, or that a fault is ever found. Those are only tested.
   whole weights and predictions in thousandths, on up to several thousand cases.
 - The folds' dealing, tables, errors and verdict, and the final table, against that plain version.
 - That each dealing is as likely as another, and that renaming labels changes nothing.
+- That groups which no table changes have no say in whether the groups agree.
 - That each fitted row is between what happened and what was stated, with extreme numbers too.
 - That light or fading weights leave no row surer than its heavy cases allow, and that thin pools
   never push a table's end further out than they stated.

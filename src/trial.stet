@@ -109,13 +109,17 @@ pub fn judge_in_groups(
   claim result.agrees_with_its_errors()
 
   effect = measure(cases, looked_up)
-  var group_gains = List.filled(groups.count, 0.0)
+
+  // A group that no table changes has no gain to give a sign to. One that breaks even still counts.
+  var group_gains = List<F64?>.filled(groups.count, none)
   for at, case in cases {
-    group_gains[groups.of_case[at]] += effect.stakes[at].gain(case.happened)
+    if are_equal(looked_up[at], case.prediction) { continue }
+    edit gain = group_gains[groups.of_case[at]]
+    gain = (gain else 0.0) + effect.stakes[at].gain(case.happened)
   }
 
   (lucky_low, lucky_high) = limits_of_luck(effect.stakes, simulation)
-  (signed_low, signed_high) = simulation.limits_of_signs(group_gains)
+  (signed_low, signed_high) = simulation.limits_of_signs(group_gains.filter_map(gain => gain))
 
   // Near 1, a correction's last digit can decide whether one group's gain cancels another's loss.
   blur = blur_of_gain(cases, looked_up)

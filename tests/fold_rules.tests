@@ -109,6 +109,16 @@ test "honest predictions are seldom told that a correction helps, however they'r
   }) <= most
 }
 
+test "that holds when most groups are certain, and so have no say" {
+  set_time_limit(120s)
+  labels = List.filled_by(160, at => at / 10)
+  (significance, most) = each((0.05, 5), (0.5, 50))
+  options = FoldOptions { significance, rounds: 99 }
+  expect times_helped(200, options, labels, seed => {
+    drawn(seed, 60, chance => chance) + repeated(0.0, 0, 100)
+  }) <= most
+}
+
 test "that holds over every outcome of a few cases, where the folds lean on each other most" {
   set_time_limit(120s)
   count = each(2, 3, 6, 8)
