@@ -5,7 +5,7 @@ import calibration {
 }
 import random
 import ./plain
-import ./samples { repeated, with_runs }
+import ./samples { on_a_schedule, repeated, with_runs }
 
 const last_digits = 1e-13
 
@@ -101,6 +101,26 @@ test "that holds for a spread of sizes, which every run tries" {
 test "that holds for reports on thousands of cases" {
   set_time_limit(120s)
   for seed in 0..12 { expect_plain_report(seed, 2000) }
+}
+
+test "the ranges of events on a schedule are the plain version's, however many tips they take" {
+  set_time_limit(120s)
+  var most = 0
+  for seed in 0..40 {
+    // One outcome in a hundred is off schedule, so that the tips differ.
+    var rng = random.stream(seed, 1)
+    cases = on_a_schedule(seed, 1000, 1e-6)
+      .map(case => Case { ..case, happened: case.happened != rng.chance(0.01) })
+
+    options = Options { significance: 0.8, rounds: 4, seed }
+    report = check(cases, options)
+    (overconfident, underconfident) = plain.ranges(cases, options)
+    expect_ranges(report.overconfident, overconfident)
+    expect_ranges(report.underconfident, underconfident)
+    most = max(most, overconfident.size + underconfident.size)
+  }
+
+  expect most >= 40
 }
 
 test "a correction with many rows, judged on thousands of cases, is the plain version's" {

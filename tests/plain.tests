@@ -1,8 +1,8 @@
 // A slow and plain version of the package, written from README.md and NOTES.md. It shares only the
 // random generators with the real one, so that both see the same simulated outcomes.
 //
-// It's for whole weights, and for predictions and significances in thousandths, where ties are
-// exact.
+// It's for whole weights, predictions in millionths and significances in thousandths, where ties
+// are exact.
 import calibration { Case, FoldOptions, Options, Range, Trial, Verdict }
 import ../src/chance { generator }
 
@@ -105,7 +105,7 @@ fn side(case: Case) -> Int { sign(case.prediction - 0.5) }
 
 // It's 1 if the predictions are too high, and -1 if they're too low.
 fn lean(cases: [Case]) -> Int {
-  sign(cases.sum(case => case.weight * (thousandths(case.prediction) - 1000.0 * outcome(case))))
+  sign(cases.sum(case => case.weight * ((case.prediction * 1e6).round() - 1e6 * outcome(case))))
 }
 
 // Each piece starts with the cases that are furthest from its pool's frequency.

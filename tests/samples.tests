@@ -119,3 +119,18 @@ pub fn any_factor(seed: Int) -> F64 {
   var rng = random.stream(seed, 1)
   10.0.pow(560.0 * rng.float() - 280.0)
 }
+
+// Returns events that come in runs of hits and of misses. Their predictions start out right, and
+// move by `drift` at a time. The weights are whole numbers.
+pub fn on_a_schedule(seed: Int, count: Size, drift: F64) -> List<Case> {
+  var rng = random.new(seed)
+  (hits, period) = [(20, 40), (20, 50), (35, 50), (30, 100), (15, 200), (185, 200)][rng.below(6)]
+  per_prediction = [1, 1, 2, 5][rng.below(4)]
+  step = if rng.chance(0.5) { drift } else { -drift }
+  heavier = F64(1 + rng.below(3))
+  List.filled_by(count, at => Case {
+    prediction: F64(hits) / F64(period) + step * F64(1 + at / per_prediction),
+    happened: at % period < hits,
+    weight: if at % 2 == 0 { 1.0 } else { heavier },
+  })
+}
