@@ -63,7 +63,7 @@ for events that happen 5% of the time is listed as underconfident.
 `reliability_curve(cases)`, `decompose(cases)` and `fit_correction(cases, options)` return just
 `curve`, `scores` and `fitted`. On a million cases and four cores, each takes under half a second,
 and `check` takes about 10 seconds and 110 MB (bench/main.stet). Its time is in proportion to cases
-times rounds.
+times rounds. That goes for events on a schedule too, which can get thousands of ranges.
 
 Predictions are from 0 to 1, and weights are above 0 and at most 1e290. A bad case makes the call
 fail with its position. That includes a weight of zero, so leave such a case out. A weight says how
@@ -284,7 +284,7 @@ the errors are right, or that a fault is ever found. Those are only tested.
 - That the scores match their definitions, add up, and are never negative.
 - The p-value, the bands' limits, the ranges, the correction's values and the trial. Each has to
   match a slow, plain version (tests/plain.tests) that sees the same simulated outcomes. That's for
-  whole weights and predictions in thousandths, on up to several thousand cases.
+  whole weights and predictions in millionths, on up to several thousand cases.
 - The folds' dealing, tables, errors and verdict, and the final table, against that plain version.
 - That each dealing is as likely as another, and that renaming labels changes nothing.
 - That groups which no table changes have no say in whether the groups agree.
@@ -292,6 +292,7 @@ the errors are right, or that a fault is ever found. Those are only tested.
 - That light or fading weights leave no row surer than its heavy cases allow, and that thin pools
   never push a table's end further out than they stated.
 - That a glaring fault gets a range, among any number of predictions that were exactly right.
+- That events on a schedule don't make `check` slow. slow/ has the timing of a million of them.
 - That chance is mistaken for a finding no more often than the significance allows, against binomial
   probabilities and by counting false alarms on hundreds of sets of honest predictions. For
   folds, that's with several kinds of labels, and over every outcome of up to eight cases.

@@ -12,6 +12,8 @@ import ./chance { exceeds }
 import ./pools { Pool }
 import ./rounding { Sum, is_above, really_rises, sum_of }
 
+part tip_index
+
 // The cases whose predictions are from `lowest` to `highest`, including both.
 pub data Range {
   lowest: F64,
@@ -36,8 +38,20 @@ fn Piece.new(sorted: [Case], start: Int, end: Int, far_end: End) -> Piece {
 
 fn Piece.count(self) -> Int { @end - @start }
 
+// Returns the part of it from `start` up to `end`, counting its cases from its far end.
+fn Piece.section(self, sorted: [Case], start: Int, end: Int) -> Piece {
+  match @far_end {
+    :low => Piece(sorted, @start + start, @start + end, :low)
+    :high => Piece(sorted, @end - end, @end - start, :high)
+  }
+}
+
 fn Piece.is_strong(self, simulated: [F64], significance: F64) -> Bool {
-  chance.p_value(@evidence, simulated) <= significance
+  beats_chance(@evidence, simulated, significance)
+}
+
+fn beats_chance(evidence: F64, simulated: [F64], significance: F64) -> Bool {
+  chance.p_value(evidence, simulated) <= significance
 }
 
 fn side_of(prediction: F64) -> Side {
@@ -115,21 +129,34 @@ fn cut_off_strong_tips(
   simulated: [F64],
   significance: F64,
 ) -> List<Piece> {
-  var found = List<Piece>(), rest = piece
-  while not rest.is_strong(simulated, significance) {
-    decreases rest.end - rest.start
+  if piece.is_strong(simulated, significance) { return [piece] }
 
-    tip = strongest_tip(sorted, rest)
+  // Few pieces have a strong tip, and the others need no index.
+  if not strongest_tip(sorted, piece).is_strong(simulated, significance) { return [piece] }
+
+  index = TipIndex(sorted, piece)
+  var found = List<Piece>(), taken = 0
+  loop {
+    decreases piece.count() - taken
+
+    (end, rest_evidence) = index.search(taken)
+    if end == piece.count() { break }
+
+    // The rest's exact evidence takes a pass over it, so that's only found to confirm the index's.
+    if beats_chance(rest_evidence, simulated, significance)
+        and piece.section(sorted, taken, piece.count()).is_strong(simulated, significance) {
+      break
+    }
+
+    tip = piece.section(sorted, taken, end)
     if not tip.is_strong(simulated, significance) { break }
     found.push(tip)
-    rest = match rest.far_end {
-      :low => Piece(sorted, tip.end, rest.end, :low)
-      :high => Piece(sorted, rest.start, tip.start, :high)
-    }
+    taken = end
   }
 
   // A strong tip tends to leave cases that lean the other way by luck. If they're the lesser part
   // of the piece, they don't break a range in two.
+  rest = piece.section(sorted, taken, piece.count())
   is_scrap = 2 * rest.count() < piece.count() and not rest.is_strong(simulated, significance)
   found.push(if is_scrap { Piece { ..rest, lean: piece.lean } } else { rest })
   found.sorted_by(part => part.start)
@@ -150,17 +177,13 @@ fn strongest_tip(sorted: [Case], piece: Piece) -> Piece {
 
     tip.add(members[at])
     if count < members.size and members[next].prediction == members[at].prediction { continue }
-    if not tip.is_surely_below(best) and exceeds(tip.evidence(), best) {
+    if tip.beats(best) {
       best_count = count
       best = tip.evidence()
     }
   }
 
-  if best_count == members.size { return piece }
-  match piece.far_end {
-    :low => Piece(sorted, piece.start, piece.start + best_count, :low)
-    :high => Piece(sorted, piece.end - best_count, piece.end, :high)
-  }
+  if best_count == members.size { piece } else { piece.section(sorted, 0, best_count) }
 }
 
 // Has the evidence that `summarize` would find, but for one more case at a time, so that a piece's
@@ -176,14 +199,32 @@ data GrowingTip {
 }
 
 fn GrowingTip.add(edit self, case: Case) {
+  self = @joined(GrowingTip {
+    weight: case.weight,
+    upset_weight: if case.happened == (case.prediction > 0.5) { 0.0 } else { case.weight },
+    doubt: min(case.prediction, 1.0 - case.prediction),
+    concentration: 1.0,
+  })
+}
+
+fn GrowingTip.joined(self, more: GrowingTip) -> GrowingTip {
   // Weights become shares before they're multiplied, or they could overflow or underflow.
-  weight = @weight + case.weight
+  weight = @weight + more.weight
   kept = @weight / weight
-  share = case.weight / weight
-  @weight = weight
-  @upset_weight += if case.happened == (case.prediction > 0.5) { 0.0 } else { case.weight }
-  @doubt = kept * @doubt + share * min(case.prediction, 1.0 - case.prediction)
-  @concentration = kept * kept * @concentration + share * share
+  share = more.weight / weight
+  GrowingTip {
+    weight,
+    upset_weight: @upset_weight + more.upset_weight,
+    doubt: kept * @doubt + share * more.doubt,
+    concentration: kept * kept * @concentration + share * share * more.concentration,
+  }
+}
+
+// How far its share of upsets is above what was stated.
+fn GrowingTip.lead(self) -> F64 { @upset_weight / @weight - @doubt }
+
+fn GrowingTip.beats(self, best: F64) -> Bool {
+  not @is_surely_below(best) and exceeds(@evidence(), best)
 }
 
 fn GrowingTip.evidence(self) -> F64 { divergence(@upset_weight / @weight, @doubt) / @concentration }

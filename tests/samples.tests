@@ -124,7 +124,7 @@ pub fn any_factor(seed: Int) -> F64 {
 // move by `drift` at a time. The weights are whole numbers.
 pub fn on_a_schedule(seed: Int, count: Size, drift: F64) -> List<Case> {
   var rng = random.new(seed)
-  (hits, period) = [(20, 40), (20, 50), (35, 50), (30, 100), (15, 200), (185, 200)][rng.below(6)]
+  (hits, period) = [(20, 40), (20, 50), (36, 50), (30, 100), (16, 200), (184, 200)][rng.below(6)]
   per_prediction = [1, 1, 2, 5][rng.below(4)]
   step = if rng.chance(0.5) { drift } else { -drift }
   heavier = F64(1 + rng.below(3))

@@ -1,0 +1,123 @@
+// Events on a schedule can give one piece thousands of strong tips, one behind another. A pass over
+// the rest of the piece for each would take quadratic time. So its cases are added up once, in
+// stretches, and each search steps over the stretches that can't hold a stronger tip.
+part of ranges
+
+// How many stretches make up one of the next tier.
+const fan_out = 4
+
+// Some neighboring predictions of a piece, with all their cases, read from its far end inward.
+data Stretch {
+  // How many of the piece's cases have been read by its end.
+  end: Int,
+  total: GrowingTip,
+  // The least and the most that the upsets get ahead of what was stated, after any of its
+  // predictions. They're shares of its whole weight.
+  least_lead: F64,
+  most_lead: F64,
+}
+
+fn Stretch.new(same_prediction: [Case], end: Int) -> Stretch {
+  var total = GrowingTip {}
+  for case in same_prediction { total.add(case) }
+  Stretch { end, total, least_lead: total.lead(), most_lead: total.lead() }
+}
+
+fn Stretch.joined(self, next: Stretch) -> Stretch {
+  total = @total.joined(next.total)
+  kept = @total.weight / total.weight
+  share = next.total.weight / total.weight
+  Stretch {
+    end: next.end,
+    total,
+    least_lead: min(kept * @least_lead, kept * @total.lead() + share * next.least_lead),
+    most_lead: max(kept * @most_lead, kept * @total.lead() + share * next.most_lead),
+  }
+}
+
+// Whether the tip might beat `best` as it grows through this stretch. False means that it can't.
+fn Stretch.might_help(self, tip: GrowingTip, best: F64) -> Bool {
+  // The limits below would be too loose to be of use, and could overflow.
+  if @total.weight > tip.weight { return true }
+
+  // The predictions are in order, so the mean doubt only moves one way.
+  growth = @total.weight / tip.weight
+  final_doubt = tip.joined(@total).doubt
+  least_doubt = min(tip.doubt, final_doubt)
+  most_doubt = max(tip.doubt, final_doubt)
+
+  // Evidence grows with the effective count, and as the upsets and the doubt move apart. So no
+  // longer tip has more than both of these extremes.
+  extremes = [
+    (most_doubt + tip.lead() + growth * @most_lead, least_doubt),
+    (least_doubt + tip.lead() + growth * @least_lead, most_doubt),
+  ]
+
+  concentration = tip.concentration / (1.0 + growth).powi(2)
+  extremes.any(((upsets, doubt)) => {
+    GrowingTip { weight: 1.0, upset_weight: upsets.clamp(0.0, 1.0), doubt, concentration }.beats(
+      best
+    )
+  })
+}
+
+// The first tier has a stretch for each prediction, and the last has one for the whole piece.
+type TipIndex { tiers: List<List<Stretch>> }
+
+fn TipIndex.new(sorted: [Case], piece: Piece) -> TipIndex {
+  var groups = sorted[piece.start..piece.end].chunks_by(case => case.prediction)
+  if piece.far_end is :high { groups.reverse() }
+
+  var tier = List<Stretch>(), tiers = List<List<Stretch>>(), end = 0
+  tier.reserve(groups.size)
+  for group in groups {
+    end += group.size
+    tier.push(Stretch(group, end))
+  }
+
+  while tier.size > 1 {
+    next = tier.chunks(fan_out).map(parts => {
+      var whole = parts[0]
+      for part in parts[1..] { whole = whole.joined(part) }
+      whole
+    })
+
+    tiers.push(replace(edit tier, next))
+  }
+
+  tiers.push(tier)
+  TipIndex { tiers }
+}
+
+// Searches what's left of the piece once `taken` cases are cut off, as `strongest_tip` would.
+// Returns where its strongest tip ends, and about how much evidence there is in all that's left.
+fn TipIndex.search(self, taken: Int) -> (Int, F64) {
+  predictions = @tiers[0]
+  var at = predictions.partition_point(stretch => stretch.end <= taken)
+  var tip = GrowingTip {}, best_end = predictions[predictions.size - 1].end, best = 0.0
+  while at < predictions.size {
+    decreases predictions.size - at
+
+    // Takes the longest stretch that starts here and can't help, or else one prediction.
+    var tier = 0, width = 1
+    while tier + 1 < @tiers.size and at % (width * fan_out) == 0 {
+      tier += 1
+      width *= fan_out
+    }
+
+    while tier > 0 and @tiers[tier][at / width].might_help(tip, best) {
+      tier -= 1
+      width /= fan_out
+    }
+
+    stretch = @tiers[tier][at / width]
+    tip = tip.joined(stretch.total)
+    at += width
+    if tip.beats(best) {
+      best_end = stretch.end
+      best = tip.evidence()
+    }
+  }
+
+  (best_end, tip.evidence())
+}
