@@ -1,12 +1,7 @@
 # Notes
 
 ## Open questions about the spec
-- May `apply_within_span` reverse two predictions at a table's ends? I took it not to. The ticket has
-  every prediction outside the span come back as it was. But its first table corrects 0.1 to 0.05, so
-  0.09 would then come out above 0.1. SPEC.md rules that out (rule 4), and the ticket speaks only of
-  a jump. So just the predictions that would cross an end row's value get that value: there, those
-  between 0.05 and 0.1 become 0.05. All six of the ticket's cases hold. To have those come back as
-  they were too, SPEC.md and rule 4 would need an exception.
+None.
 
 ## Rules that must always hold
 1. Every case belongs to exactly one pool, and equal predictions always share a pool.
@@ -83,4 +78,5 @@
   rounds, labels that don't number one per case, fewer than two folds, and more folds than groups.
   An empty list of labels isn't the same as no labels.
 - `apply_within_span` returns a prediction outside the span as it was, unless it's below the span and
-  above the first row's value, or above the span and below the last row's. It then gets that value.
+  above the first row's value, or above the span and below the last row's. It then gets that value,
+  since leaving predictions alone may never reverse two.
