@@ -147,7 +147,7 @@ It refuses bad cases, significance and rounds as the other calls do. It also fai
 `InvalidFolds` reasons `:wrong_label_count`, `:too_few_folds` and `:too_many_folds`.
 
 A million cases in five folds take a second or two on four cores, labeled or not. Each fold is a
-whole fit, so 100 folds take about 7 seconds, and a fold for each of 20,000 cases takes about 15.
+whole fit, so 100 folds take about 10 seconds, and a fold for each of 20,000 cases takes about 20.
 
 ## Leaving a prediction alone outside the table
 A table's span is from its first row's `lowest` to its last row's `highest`, including both. `apply`
@@ -176,8 +176,9 @@ For a table that corrects 0.1 to 0.05 and 0.3 to 0.2:
 Each pool of the fitting cases becomes a row, which is corrected to the pool's frequency. But a few
 cases can't settle that something almost never or almost always happens. A pool counts as n cases,
 where n is the square of its total weight over the sum of its squared weights. With equal weights,
-that's just their number, and very light cases add almost nothing. Its stated mean is the weighted
-mean of its predictions. These rules go for every fitted table, held out, in folds or final:
+however small, that's just their number. Beside heavy cases, light ones add almost nothing. Its
+stated mean is the weighted mean of its predictions. These rules go for every fitted table, whether
+it's the held-out trial's, a fold's or the final one:
 - Whatever its outcomes, a pool's value is at least the lesser of 1 / (n + 1) and its stated mean.
   Nineteen misses at 0.1 become 0.05, and nine misses at 0.001 stay at 0.001.
 - It's at most the greater of n / (n + 1) and that mean. Four hits at 0.6 become 0.8, and nine hits
@@ -289,8 +290,8 @@ the errors are right, or that a fault is ever found. Those are only tested.
 - That each dealing is as likely as another, and that renaming labels changes nothing.
 - That groups which no table changes have no say in whether the groups agree.
 - That each fitted row is between what happened and what was stated, with extreme numbers too.
-- That light or fading weights leave no row surer than its heavy cases allow, and that thin pools
-  never push a table's end further out than they stated.
+- That light cases which share a pool with heavy ones leave it no surer than those allow, and that
+  thin pools never push a table's end further out than they stated.
 - That a glaring fault gets a range, among any number of predictions that were exactly right.
 - That events on a schedule don't make `check` slow. slow/ has the timing of a million of them.
 - That chance is mistaken for a finding no more often than the significance allows, against binomial
