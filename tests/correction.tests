@@ -1,15 +1,12 @@
-import calibration { Correction, NotAProbability, Probability, Row }
-import json { Json }
+import calibration { Correction, NotAProbability }
+import ./helpers { restored_from_json, row }
 
-fn row(lowest: Probability, highest: Probability, corrected: Probability) -> Row {
-  Row { lowest, highest, corrected }
-}
-
-fn two_rows() -> Correction {
+// Floats hold these numbers exactly, so points on the line between the rows are exact too.
+fn in_eighths() -> Correction {
   Correction.from_rows([row(0.125, 0.25, 0.25), row(0.75, 0.875, 0.5)])
 }
 
-fn corrected(prediction: F64) -> F64 { two_rows().apply(prediction) }
+fn corrected(prediction: F64) -> F64 { in_eighths().apply(prediction) }
 
 test "the correction is flat in a row and beyond the ends, and straight between rows" {
   expect corrected(each(0.0, 0.125, 0.2, 0.25)) == 0.25
@@ -34,11 +31,6 @@ test "rounding doesn't take the line past the row above" {
   expect correction.apply(0.9.nextafter(0.0)) <= 0.9
 }
 
-data Saved { rows: List<Row> }
-
-Saved is Json
-
 test "a correction can be saved and restored" {
-  text = json.encode(Saved { rows: two_rows().rows })
-  expect Correction.from_rows(json.decode<Saved>(text).rows).rows == two_rows().rows
+  expect restored_from_json(in_eighths()).rows == in_eighths().rows
 }

@@ -1,6 +1,7 @@
 import calibration { Case, reliability_curve }
 import math { exact_sum }
 import random
+import ./helpers { cases_between, share_that_happened }
 import ./samples { Samples, WildSamples, cases_of, hit, miss, repeated, wild_cases_of }
 
 fn outline(cases: [Case]) -> List<(F64, F64, Int, F64)> {
@@ -41,11 +42,6 @@ test "bad cases are refused, by position" {
   expect reliability_curve([hit(0.5, weight), hit(0.5)]) fails :bad_weight(0)
 }
 
-fn frequency_between(cases: [Case], low: F64, high: F64) -> F64 {
-  inside = cases.filter(case => low <= case.prediction <= high)
-  inside.filter(case => case.happened).sum(case => case.weight) / inside.sum(case => case.weight)
-}
-
 // The textbook formula for the best rising fit, which does no pooling: the greatest, over all
 // starts at or below the prediction, of the least frequency up to any end at or above it.
 fn best_rising_fit(cases: [Case], prediction: F64) -> F64 {
@@ -54,7 +50,7 @@ fn best_rising_fit(cases: [Case], prediction: F64) -> F64 {
   for low in levels.filter(level => level <= prediction) {
     var least = 1.0
     for high in levels.filter(level => level >= prediction) {
-      least = min(least, frequency_between(cases, low, high))
+      least = min(least, share_that_happened(cases_between(cases, low, high)))
     }
 
     greatest = max(greatest, least)
@@ -73,7 +69,7 @@ test "each case is in one pool, whose frequency is the best rising fit" (samples
   }
 
   for at, pool in curve {
-    members = cases.filter(case => pool.lowest <= case.prediction <= pool.highest)
+    members = cases_between(cases, pool.lowest, pool.highest)
     expect pool.count == members.size and pool.weight == members.sum(case => case.weight)
     expect at == 0 or curve[at - 1].frequency < pool.frequency
   }
@@ -85,7 +81,7 @@ fn is_right_to_last_digit(found: F64, exact: F64) -> Bool {
 
 fn expect_exact_weights(cases: [Case]) {
   for pool in reliability_curve(cases) {
-    members = cases.filter(case => pool.lowest <= case.prediction <= pool.highest)
+    members = cases_between(cases, pool.lowest, pool.highest)
     hits = members.filter(case => case.happened)
     expect is_right_to_last_digit(pool.weight, exact_sum(members.map(case => case.weight)))
     expect is_right_to_last_digit(pool.happened_weight, exact_sum(hits.map(case => case.weight)))

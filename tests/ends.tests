@@ -1,8 +1,7 @@
 // The ends of a correction, where none or all of a pool's cases happened.
 import calibration { Case, Options, Row, fit_correction }
+import ./helpers { last_digits }
 import ./samples { hit, miss, repeated, rescaled }
-
-const last_digits = 1e-15
 
 // Fits a correction to exactly these cases.
 fn fitted_to(cases: [Case]) -> calibration.Correction {

@@ -1,11 +1,10 @@
 // A table mustn't trust a pool further than its cases allow.
 import calibration {
-  Case, Correction, FoldOptions, Options, Pool, fit_correction, fit_in_folds, reliability_curve,
+  Case, Correction, FoldOptions, Options, fit_correction, fit_in_folds, reliability_curve,
 }
 import random
+import ./helpers { cases_between, last_digits, share_that_happened, stated_mean }
 import ./samples { Samples, cases_of, hit, miss, repeated, rescaled, with_runs }
-
-const last_digits = 1e-15
 
 fn final_table(cases: [Case]) -> Correction { fit_in_folds(cases).final_correction }
 
@@ -120,28 +119,21 @@ test "a thin pool may still pull an end in, and is trusted if every pool is thin
   expect_corrections(repeated(0.6, 5, 5), [0.6], [5.0 / 6.0])
 }
 
-fn members(pool: Pool, cases: [Case]) -> List<Case> {
-  cases.filter(case => pool.lowest <= case.prediction <= pool.highest)
-}
-
 // This is exact for whole weights.
 fn is_worth_ten(cases: [Case]) -> Bool {
   cases.sum(case => case.weight).powi(2) >= 10.0 * cases.sum(case => case.weight.powi(2))
-}
-
-fn stated(cases: [Case]) -> F64 {
-  cases.sum(case => case.weight * case.prediction) / cases.sum(case => case.weight)
 }
 
 // A table may go as far out as ten cases have shown, or as far as its end pool said, but no
 // further.
 fn expect_ends_borne_out(cases: [Case]) {
   for (correction, fitting) in every_table(cases) {
-    curve = reliability_curve(fitting)
-    shown = curve.filter(pool => is_worth_ten(members(pool, fitting))).map(pool => pool.frequency)
+    pools =
+      reliability_curve(fitting).map(pool => cases_between(fitting, pool.lowest, pool.highest))
+    shown = pools.filter(own => is_worth_ten(own)).map(own => share_that_happened(own))
     if shown.is_empty() { continue }
-    least = min(shown[0], stated(members(curve[0], fitting)))
-    most = max(shown[shown.size - 1], stated(members(curve[curve.size - 1], fitting)))
+    least = min(shown[0], stated_mean(pools[0]))
+    most = max(shown[shown.size - 1], stated_mean(pools[pools.size - 1]))
     expect least - 1e-13 <= correction.apply(0.0) and correction.apply(1.0) <= most + 1e-13
   }
 }

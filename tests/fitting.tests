@@ -1,4 +1,5 @@
 import calibration { Case, InvalidCases, InvalidOptions, Options, fit_correction }
+import ./helpers { cases_between, share_that_happened, stated_mean }
 import ./samples {
   Samples, WildSamples, any_factor, cases_of, hit, miss, repeated, rescaled, wild_cases_of,
   wild_predictions, with_runs,
@@ -113,18 +114,12 @@ test "a fitted correction keeps order and range, even for extreme numbers" (samp
   expect corrected.is_sorted() and corrected.all(value => 0.0 <= value <= 1.0)
 }
 
-// Weights become shares first, since a tiny weight times a tiny value would be lost.
-fn weighted_mean(cases: [Case], value: fn(Case) -> F64) -> F64 {
-  total = cases.sum(case => case.weight)
-  cases.sum(case => case.weight / total * value(case))
-}
-
 // Nothing in a row's cases speaks for a value beyond both what happened and what they stated.
 fn expect_supported_rows(cases: [Case]) {
   for (lowest, highest, corrected) in fitted_rows(cases) {
-    own = cases.filter(case => lowest <= case.prediction <= highest)
-    observed = weighted_mean(own, case => if case.happened { 1.0 } else { 0.0 })
-    stated = weighted_mean(own, case => case.prediction)
+    own = cases_between(cases, lowest, highest)
+    observed = share_that_happened(own)
+    stated = stated_mean(own)
     rounding = 1e-14 * corrected + 1e-300
     expect min(observed, stated) - rounding <= corrected <= max(observed, stated) + rounding
   }

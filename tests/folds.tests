@@ -2,9 +2,8 @@ import calibration {
   Case, Correction, FoldOptions, FoldedCorrection, InvalidCases, InvalidFolds, InvalidOptions,
   Verdict, fit_in_folds,
 }
+import ./helpers { last_digits }
 import ./samples { hit, repeated, rescaled }
-
-const last_digits = 1e-15
 
 fn in_order(cases: [Case], folds: Int, labels: [Int]? = none) -> FoldedCorrection {
   fit_in_folds(cases, FoldOptions { folds, dealing: :in_order }, labels)

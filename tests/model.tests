@@ -7,7 +7,8 @@ import random
 import ./plain
 import ./samples { on_a_schedule, repeated, with_runs }
 
-const last_digits = 1e-13
+// The plain version's sums drift, so it's right to fewer digits than the package is.
+const plain_drift = 1e-13
 
 // Returns cases with few or many predictions, equal or lopsided weights, and some honesty.
 fn any_cases(edit rng: random.Rng, count: Size) -> List<Case> {
@@ -43,7 +44,7 @@ fn expect_ranges(found: [Range], expected: [Range]) {
     == expected.map(range => (range.lowest, range.highest, range.count, range.observed))
 
   for at, range in found {
-    expect range.stated.is_near(expected[at].stated, last_digits)
+    expect range.stated.is_near(expected[at].stated, plain_drift)
     expect range.lowest <= range.stated <= range.highest
   }
 }
@@ -53,9 +54,9 @@ fn expect_plain_table(correction: Correction, rows: [(F64, F64, F64)], cases: [C
     == rows.map(row => (row.0, row.1))
 
   for prediction in [0.0, 1.0][..] + cases.map(case => case.prediction) {
-    expect correction.apply(prediction).is_near(plain.corrected(rows, prediction), last_digits)
+    expect correction.apply(prediction).is_near(plain.corrected(rows, prediction), plain_drift)
     expected = plain.corrected_within_span(rows, prediction)
-    expect correction.apply_within_span(prediction).is_near(expected, last_digits)
+    expect correction.apply_within_span(prediction).is_near(expected, plain_drift)
   }
 }
 
@@ -70,8 +71,8 @@ fn expect_plain_correction(fitted: TestedCorrection, cases: [Case], options: Opt
 
   trial = plain.trial(judging, judging.map(case => plain.corrected(rows, case.prediction)), options)
   expect fitted.trial.count == trial.count and fitted.trial.verdict == trial.verdict
-  expect fitted.trial.error_before.is_near(trial.error_before, last_digits)
-  expect fitted.trial.error_after.is_near(trial.error_after, last_digits)
+  expect fitted.trial.error_before.is_near(trial.error_before, plain_drift)
+  expect fitted.trial.error_after.is_near(trial.error_after, plain_drift)
 }
 
 fn expect_plain_report(seed: Int, count: Size) {
@@ -191,15 +192,15 @@ fn expect_plain_folds(seed: Int, count: Size) -> (Verdict, Verdict) {
 
     (before, after) = plain.errors(own.map(at => cases[at]), own.map(at => corrected[at]))
     expect fold.count == own.size
-    expect fold.error_before.is_near(before, last_digits)
-    expect fold.error_after.is_near(after, last_digits)
+    expect fold.error_before.is_near(before, plain_drift)
+    expect fold.error_after.is_near(after, plain_drift)
   }
 
   expect_plain_table(folded.final_correction, plain.rows(cases), cases)
   trial = plain.trial_in_groups(cases, corrected, labels, options)
   expect folded.trial.count == trial.count and folded.trial.verdict == trial.verdict
-  expect folded.trial.error_before.is_near(trial.error_before, last_digits)
-  expect folded.trial.error_after.is_near(trial.error_after, last_digits)
+  expect folded.trial.error_before.is_near(trial.error_before, plain_drift)
+  expect folded.trial.error_after.is_near(trial.error_after, plain_drift)
   (trial.verdict, plain.trial(cases, corrected, options).verdict)
 }
 

@@ -1,5 +1,6 @@
 import calibration { Case, Options, Range, check }
 import random
+import ./helpers { cases_between, share_that_happened, stated_mean }
 import ./samples {
   Samples, WildSamples, cases_of, drawn, hit, miss, repeated, rescaled, wild_cases_of,
 }
@@ -182,14 +183,10 @@ fn expect_true_ranges(cases: [Case]) {
   all = (report.overconfident + report.underconfident).sorted_by(range => range.lowest)
   for at, range in all {
     expect at == 0 or all[at - 1].highest < range.lowest
-    members = cases.filter(case => range.lowest <= case.prediction <= range.highest)
-    total = members.sum(case => case.weight)
+    members = cases_between(cases, range.lowest, range.highest)
     expect range.count == members.size
-    expect range.stated.is_near(members.sum(case => case.weight / total * case.prediction), 1e-14)
-    expect range.observed.is_near(
-      members.filter(case => case.happened).sum(case => case.weight) / total,
-      1e-14,
-    )
+    expect range.stated.is_near(stated_mean(members), 1e-14)
+    expect range.observed.is_near(share_that_happened(members), 1e-14)
   }
 
   for range in report.overconfident {

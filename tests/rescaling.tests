@@ -1,12 +1,11 @@
 // Only the ratios of weights count, though most weights and their sums are rounded.
 import calibration {
-  Band, Case, Correction, FoldOptions, Options, Range, Verdict, check, fit_correction, fit_in_folds,
+  Band, Case, Correction, FoldOptions, Options, Range, check, fit_correction, fit_in_folds,
   reliability_curve,
 }
 import random
+import ./helpers { held_out_verdict, last_digits }
 import ./samples { Samples, any_factor, full_of_ties, hit, miss, repeated, rescaled, with_runs }
-
-const last_digits = 1e-15
 
 fn expect_one_pool(cases: [Case], lowest: F64, highest: F64, frequency: F64) {
   curve = reliability_curve(cases)
@@ -189,28 +188,25 @@ test "a certain prediction that's right apart from rounding is in no range" {
   expect report.overconfident.is_empty() and report.underconfident.is_empty()
 }
 
-fn verdict(fitting: [Case], judging: [Case], factor: F64) -> Verdict {
-  options = Options { hold_out: :last(judging.size) }
-  fit_correction(rescaled(fitting + judging, factor), options).trial.verdict
-}
-
 test "a correction that changes only last digits neither helps nor hurts" {
   factor = each(rounding_factors)
-  expect verdict(repeated(0.7, 70, 100), repeated(0.7, each(0, 100), 100), factor) == :unclear
-  expect verdict(repeated(0.999, 999, 1000), repeated(0.999, 9000, 9000), factor) == :unclear
+  expect held_out_verdict(repeated(0.7, 70, 100), repeated(0.7, each(0, 100), 100), factor)
+    == :unclear
+  expect held_out_verdict(repeated(0.999, 999, 1000), repeated(0.999, 9000, 9000), factor)
+    == :unclear
 }
 
 test "a correction that exactly breaks even neither helps nor hurts" {
   // It takes 0.018 to 0.002, and 0.01 happened. Luck nearly always gives two misses, and a gain.
   judging = [miss(0.018, 99.0), hit(0.018)]
-  expect verdict(repeated(0.018, 1, 500), judging, each(rounding_factors)) == :unclear
+  expect held_out_verdict(repeated(0.018, 1, 500), judging, each(rounding_factors)) == :unclear
 }
 
 test "gains and losses that nearly cancel still tie with luck" {
   // Luck nearly always gives these three hits, and so this very gain.
   judging = [hit(0.9993, 3.0), hit(0.9996), hit(0.9998, 3.0)]
   fitting = each(repeated(0.9995, 2, 2), repeated(0.9995, 1999, 2000))
-  expect verdict(fitting, judging, each(rounding_factors)) == :unclear
+  expect held_out_verdict(fitting, judging, each(rounding_factors)) == :unclear
 }
 
 test "a tie with luck doesn't rest on the last digit of a nearly certain correction" {
@@ -233,7 +229,7 @@ test "a tie with luck doesn't rest on the last digit of a nearly certain correct
     hit(0.999999999995, 2.0),
   ]
 
-  expect verdict(fitting, judging, each(rounding_factors)) == :unclear
+  expect held_out_verdict(fitting, judging, each(rounding_factors)) == :unclear
 }
 
 test "rescaling leaves the verdict as it was" (seed: Int) {
@@ -246,7 +242,7 @@ test "rescaling leaves the verdict as it was" (seed: Int) {
   for tenths in 0..=10 {
     for hits in [0, 12] {
       judging = repeated(F64(tenths) / 10.0, hits, 12)
-      expect verdict(cases, judging, factor) == verdict(cases, judging, 1.0)
+      expect held_out_verdict(cases, judging, factor) == held_out_verdict(cases, judging, 1.0)
     }
   }
 }

@@ -1,4 +1,5 @@
 import calibration { Case, decompose, reliability_curve }
+import ./helpers { share_that_happened, weighted_mean }
 import ./samples { Samples, WildSamples, cases_of, hit, miss, repeated, wild_cases_of }
 
 const tolerance = 1e-14
@@ -48,15 +49,13 @@ test "decompose refuses bad cases" {
 }
 
 fn mean_error(cases: [Case], predict: fn(Case) -> F64) -> F64 {
-  errors = cases.sum(case => case.weight * (predict(case) - F64(Int(case.happened))).powi(2))
-  errors / cases.sum(case => case.weight)
+  weighted_mean(cases, case => (predict(case) - F64(Int(case.happened))).powi(2))
 }
 
 test "each part matches its definition" (samples: Samples) {
   cases = cases_of(samples)
   curve = reliability_curve(cases)
-  base_rate =
-    cases.sum(case => case.weight * F64(Int(case.happened))) / cases.sum(case => case.weight)
+  base_rate = share_that_happened(cases)
   stated = mean_error(cases, case => case.prediction)
   pooled =
     mean_error(cases, case => curve.filter(pool => pool.highest >= case.prediction)[0].frequency)

@@ -1,15 +1,7 @@
 // Applying a table only within its span.
-import calibration {
-  Correction, FoldOptions, NotAProbability, Probability, Row, fit_correction, fit_in_folds,
-}
-import json { Json }
+import calibration { Correction, FoldOptions, NotAProbability, fit_correction, fit_in_folds }
+import ./helpers { last_digits, restored_from_json, row }
 import ./samples { WildSamples, repeated, wild_cases_of, wild_predictions }
-
-const last_digits = 1e-15
-
-fn row(lowest: Probability, highest: Probability, corrected: Probability) -> Row {
-  Row { lowest, highest, corrected }
-}
 
 fn two_rows() -> Correction {
   Correction.from_rows([row(0.2, 0.3, 0.25), row(0.6, 0.7, 0.5)])
@@ -123,14 +115,9 @@ test "order and range are kept across the span's ends, for extreme numbers" (sam
   expect answers.is_sorted() and answers.all(answer => 0.0 <= answer <= 1.0)
 }
 
-data Saved { rows: List<Row> }
-
-Saved is Json
-
 test "a table that's saved as JSON and restored gives the same answers" (samples: WildSamples) {
   saved = fit_correction(wild_cases_of(samples)).correction
-  text = json.encode(Saved { rows: saved.rows })
-  restored = Correction.from_rows(json.decode<Saved>(text).rows)
+  restored = restored_from_json(saved)
   for prediction in telling_predictions(saved) {
     expect restored.apply(prediction).bits() == saved.apply(prediction).bits()
     expect restored.apply_within_span(prediction).bits()

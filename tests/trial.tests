@@ -1,15 +1,12 @@
 import calibration { Case, InvalidOptions, Options, Verdict, fit_correction }
 import random
+import ./helpers { held_out_verdict }
 import ./samples { any_factor, drawn, hit, miss, repeated, rescaled }
-
-fn verdict(fitting: [Case], judging: [Case]) -> Verdict {
-  fit_correction(fitting + judging, Options { hold_out: :last(judging.size) }).trial.verdict
-}
 
 // The correction takes 0.9 to 0.6, so it breaks even if 75 of 100 happen. Luck moves that count by
 // up to 8 or 9, in 95% of trials.
 fn verdict_for_hits(hits: Size) -> Verdict {
-  verdict(repeated(0.9, 6, 10), repeated(0.9, hits, 100))
+  held_out_verdict(repeated(0.9, 6, 10), repeated(0.9, hits, 100))
 }
 
 test verdict_for_hits {
@@ -49,7 +46,7 @@ test "outcomes that luck nearly always gives settle nothing, however small the g
   var judging = rescaled(List.filled(count, cases[0]), far * far - middle * middle)
     + rescaled(List.filled(count, cases[2]), (middle * middle - near * near) * nudge)
   rng.shuffle(edit judging)
-  expect verdict([cases[1]], rescaled(judging, any_factor(seed))) == :unclear
+  expect held_out_verdict([cases[1]], rescaled(judging, any_factor(seed))) == :unclear
 }
 
 test "misses on each side of a nearly certain correction settle nothing" (seed: Int) {
@@ -66,26 +63,26 @@ test "misses on each side of a nearly certain correction settle nothing" (seed: 
   ]
 
   factor = any_factor(seed)
-  expect verdict(rescaled(fitting, factor), rescaled(judging, factor)) == :unclear
+  expect held_out_verdict(rescaled(fitting, factor), rescaled(judging, factor)) == :unclear
 }
 
 test "a few lucky cases settle nothing, however heavy they are" {
   judging = repeated(0.9, 0, 2).map(case => Case { ..case, weight: 1000.0 })
-  expect verdict(repeated(0.9, 6, 10), judging) == :unclear
+  expect held_out_verdict(repeated(0.9, 6, 10), judging) == :unclear
 }
 
 test "many light cases can't hide what the heavy ones show" {
   // The light ones break even. Counted like the others, they'd let luck move the hits by about 50.
   light = rescaled(repeated(0.9, 2250, 3000), 1e-6)
-  expect verdict(repeated(0.9, 6, 10), repeated(0.9, 60, 100) + light) == :helps
-  expect verdict(repeated(0.9, 6, 10), repeated(0.9, 90, 100) + light) == :hurts
+  expect held_out_verdict(repeated(0.9, 6, 10), repeated(0.9, 60, 100) + light) == :helps
+  expect held_out_verdict(repeated(0.9, 6, 10), repeated(0.9, 90, 100) + light) == :hurts
 }
 
 test "many light cases can't settle what a few heavy ones leave open" {
   // At 75%, luck gives more than two misses in four 5% of the time, and none 32% of the time.
   (heavy_hits, light_hits) = each((2, 50), (3, 100))
   judging = repeated(0.9, heavy_hits, 4) + rescaled(repeated(0.9, light_hits, 100), 1e-6)
-  expect verdict(repeated(0.9, 6, 10), judging) == :unclear
+  expect held_out_verdict(repeated(0.9, 6, 10), judging) == :unclear
 }
 
 test "a correction that lowered the error is never said to hurt" {
@@ -102,7 +99,7 @@ test "a correction that raised the error is never said to help" {
 }
 
 test "a correction that changes nothing neither helps nor hurts" {
-  expect verdict(repeated(0.6, 6, 10), repeated(0.6, 0, 100)) == :unclear
+  expect held_out_verdict(repeated(0.6, 6, 10), repeated(0.6, 0, 100)) == :unclear
 }
 
 test "honest predictions are seldom told that a correction helps" {
