@@ -1,61 +1,48 @@
 // The ends of a correction, where none or all of a pool's cases happened.
-import calibration { Case, Options, Row, fit_correction }
-import ./helpers { last_digits }
+import calibration { Options, fit_correction }
+import ./helpers { expect_rows, row, table_for }
 import ./samples { hit, miss, repeated, rescaled }
 
-// Fits a correction to exactly these cases.
-fn fitted_to(cases: [Case]) -> calibration.Correction {
-  fit_correction(cases + [hit(0.5)], Options { hold_out: :last(1), rounds: 39 }).correction
-}
-
-fn expect_rows(rows: [Row], expected: [(F64, F64, F64)]) {
-  expect rows.map(row => (F64(row.lowest), F64(row.highest))) == expected.map(row => (row.0, row.1))
-
-  for at, row in rows {
-    expect row.corrected.is_near(expected[at].2, last_digits * expected[at].2)
-  }
-}
-
 test "misses don't raise a risk, and hits don't lower a chance" {
-  expect_rows(fitted_to(repeated(0.001, 0, 9)).rows, [(0.001, 0.001, 0.001)])
-  expect_rows(fitted_to(repeated(0.999, 9, 9)).rows, [(0.999, 0.999, 0.999)])
+  expect_rows(table_for(repeated(0.001, 0, 9)), [row(0.001, 0.001, 0.001)])
+  expect_rows(table_for(repeated(0.999, 9, 9)), [row(0.999, 0.999, 0.999)])
 }
 
 test "one heavy miss doesn't raise the right predictions above it" {
   cases = [miss(0.01, 1000.0)][..] + repeated(0.1, 10, 100) + repeated(0.3, 30, 100)
-  expect_rows(fitted_to(cases).rows, [(0.01, 0.01, 0.01), (0.1, 0.1, 0.1), (0.3, 0.3, 0.3)])
+  expect_rows(table_for(cases), [row(0.01, 0.01, 0.01), row(0.1, 0.1, 0.1), row(0.3, 0.3, 0.3)])
 }
 
 test "a correction that helps elsewhere doesn't raise a risk that never happened" {
   cases = repeated(0.001, 0, 20) + repeated(0.5, 250, 500) + repeated(0.9, 350, 500)
   tested = fit_correction(cases + cases, Options { hold_out: :last(1020) })
-  expect_rows(tested.correction.rows, [(0.001, 0.001, 0.001), (0.5, 0.5, 0.5), (0.9, 0.9, 0.7)])
+  expect_rows(tested.correction, [row(0.001, 0.001, 0.001), row(0.5, 0.5, 0.5), row(0.9, 0.9, 0.7)])
   expect tested.trial.error_before.to_fixed(6) == "0.245098"
   expect tested.trial.error_after.to_fixed(6) == "0.225490"
   expect tested.trial.verdict == :helps
 }
 
 test "a run moves a timid prediction only as far as its length allows" {
-  expect_rows(fitted_to(repeated(0.6, 4, 4)).rows, [(0.6, 0.6, 0.8)])
-  expect_rows(fitted_to(repeated(0.1, 0, 19)).rows, [(0.1, 0.1, 0.05)])
+  expect_rows(table_for(repeated(0.6, 4, 4)), [row(0.6, 0.6, 0.8)])
+  expect_rows(table_for(repeated(0.1, 0, 19)), [row(0.1, 0.1, 0.05)])
 }
 
 test "a run of different predictions stops at their weighted mean" {
   cases = repeated(0.01, 0, 2) + [miss(0.04, 2.0)] + repeated(0.5, 1, 2)
-  expect_rows(fitted_to(rescaled(cases, each(1.0, 0.1))).rows, [
-    (0.01, 0.04, 0.025),
-    (0.5, 0.5, 0.5),
+  expect_rows(table_for(rescaled(cases, each(1.0, 0.1))), [
+    row(0.01, 0.04, 0.025),
+    row(0.5, 0.5, 0.5),
   ])
 }
 
 test "a run is joined at its new value, and weighs one average case more" {
   cases = repeated(0.1, 0, 3) + repeated(0.2, 1, 20)
-  expect_rows(fitted_to(cases).rows, [(0.1, 0.2, 7.0 / 120.0)])
+  expect_rows(table_for(cases), [row(0.1, 0.2, 7.0 / 120.0)])
 }
 
 test "a run of over fifty misses is joined at that weight too" {
   cases = repeated(0.1, 0, 99) + repeated(0.2, 1, 200)
-  expect_rows(fitted_to(cases).rows, [(0.1, 0.2, 1.0 / 150.0)])
+  expect_rows(table_for(cases), [row(0.1, 0.2, 1.0 / 150.0)])
 }
 
 test "so is a longer run of either outcome, whatever its cases weigh" {
@@ -66,29 +53,29 @@ test "so is a longer run of either outcome, whatever its cases weigh" {
   beside = 2 * (count + 1)
   upsets = 2.0 / F64(count + 1 + beside)
   low = repeated(0.1, 0, count) + repeated(0.2, 1, beside)
-  expect_rows(fitted_to(rescaled(low, weight)).rows, [(0.1, 0.2, upsets)])
+  expect_rows(table_for(rescaled(low, weight)), [row(0.1, 0.2, upsets)])
   high = repeated(0.8, beside - 1, beside) + repeated(0.9, count, count)
-  expect_rows(fitted_to(rescaled(high, weight)).rows, [(0.8, 0.9, 1.0 - upsets)])
+  expect_rows(table_for(rescaled(high, weight)), [row(0.8, 0.9, 1.0 - upsets)])
 }
 
 test "a pool of unequal weights is joined as the number of cases that it's worth" {
   // These misses are worth 576 / 48 cases, so they go in at 1 / 13, and weigh 26.
   factor = each(1.0, 0.1)
   solid = repeated(0.3, 0, 12) + rescaled(repeated(0.3, 0, 4), 3.0) + repeated(0.4, 1, 20)
-  expect_rows(fitted_to(rescaled(solid, factor)).rows, [(0.3, 0.4, 3.0 / 46.0)])
+  expect_rows(table_for(rescaled(solid, factor)), [row(0.3, 0.4, 3.0 / 46.0)])
 
   // These are worth 36 / 12, so they're thin. They go in at 0.3, and weigh 8.
   thin = repeated(0.3, 0, 3) + [miss(0.3, 3.0)] + repeated(0.4, 2, 20)
-  expect_rows(fitted_to(rescaled(thin, factor)).rows, [(0.3, 0.4, 4.4 / 28.0)])
+  expect_rows(table_for(rescaled(thin, factor)), [row(0.3, 0.4, 4.4 / 28.0)])
 }
 
 test "a hit that was stated above the pool below keeps its own row" {
   cases = repeated(0.8, 5, 6) + [hit(0.9)]
-  expect_rows(fitted_to(cases).rows, [(0.8, 0.8, 5.0 / 6.0), (0.9, 0.9, 0.9)])
+  expect_rows(table_for(cases), [row(0.8, 0.8, 5.0 / 6.0), row(0.9, 0.9, 0.9)])
 }
 
 test "certain predictions that were all right stay certain" {
-  correction = fitted_to(repeated(0.0, 0, 5) + repeated(0.5, 1, 2) + repeated(1.0, 5, 5))
-  expect correction.rows.map(row => F64(row.corrected)) == [0.0, 0.5, 1.0]
+  correction = table_for(repeated(0.0, 0, 5) + repeated(0.5, 1, 2) + repeated(1.0, 5, 5))
+  expect correction.rows.map(one => F64(one.corrected)) == [0.0, 0.5, 1.0]
   expect correction.apply(0.25) == 0.25
 }

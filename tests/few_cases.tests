@@ -1,36 +1,33 @@
 // A table mustn't trust a pool further than its cases allow.
 import calibration {
-  Case, Correction, FoldOptions, Options, fit_correction, fit_in_folds, reliability_curve,
+  Case, Correction, FoldOptions, Options, Row, fit_correction, fit_in_folds, reliability_curve,
 }
 import random
-import ./helpers { cases_between, last_digits, share_that_happened, stated_mean }
-import ./samples { Samples, cases_of, hit, miss, repeated, rescaled, with_runs }
-
-fn final_table(cases: [Case]) -> Correction { fit_in_folds(cases).final_correction }
-
-fn expect_corrections(cases: [Case], predictions: [F64], corrected: [F64]) {
-  correction = final_table(cases)
-  for at, prediction in predictions {
-    expect correction.apply(prediction).is_near(corrected[at], last_digits)
-  }
+import ./helpers {
+  cases_between, expect_rows, last_digits, row, share_that_happened, stated_mean, table_for,
 }
+import ./samples { Samples, cases_of, hit, miss, repeated, rescaled, with_runs }
 
 test "light cases don't take three misses to near certainty" {
   light = each([], repeated(0.2, 1, 1), repeated(0.2, 0, 1000))
   cases = repeated(0.2, 0, 3) + repeated(0.6, 300, 1000) + repeated(0.9, 600, 1000)
-  expect_corrections(cases + rescaled(light, 1e-6), [0.2, 0.6, 0.9], [0.2, 0.3, 0.6])
+  expect_rows(table_for(cases + rescaled(light, 1e-6)), [
+    row(0.2, 0.2, 0.2),
+    row(0.6, 0.6, 0.3),
+    row(0.9, 0.9, 0.6),
+  ])
 }
 
 test "a light upset leaves a run about where its length allows" {
-  low = final_table(repeated(0.1, 0, 19) + [hit(0.1, 1e-6)])
+  low = table_for(repeated(0.1, 0, 19) + [hit(0.1, 1e-6)])
   expect low.apply(0.1).to_fixed(9) == "0.049999995"
-  high = final_table(repeated(0.9, 19, 19) + [miss(0.9, 1e-6)])
+  high = table_for(repeated(0.9, 19, 19) + [miss(0.9, 1e-6)])
   expect high.apply(0.9).to_fixed(9) == "0.950000005"
 }
 
 test "a pool that one case outweighs counts as about one case, but not in the curve" {
   cases = repeated(0.7, 40, 100) + [miss(0.71, 1000.0)]
-  expect final_table(cases).rows.map(row => row.corrected.to_fixed(6)) == ["0.452513"]
+  expect table_for(cases).rows.map(only => only.corrected.to_fixed(6)) == ["0.452513"]
   expect reliability_curve(cases).map(pool => F64(pool.frequency)) == [40.0 / 1100.0]
 }
 
@@ -52,9 +49,9 @@ fn those(cases: [Case], is_wanted: fn(Int) -> Bool) -> List<Case> {
 
 // So many cases can't show that anything is rarer than one in `count` + 1.
 fn expect_no_surer_than(count: F64, correction: Correction) {
-  for row in correction.rows {
-    expect row.corrected >= min(1.0 / (count + 1.0), row.lowest) - last_digits
-    expect row.corrected <= max(count / (count + 1.0), row.highest) + last_digits
+  for Row { lowest, highest, corrected } in correction.rows {
+    expect corrected >= min(1.0 / (count + 1.0), lowest) - last_digits
+    expect corrected <= max(count / (count + 1.0), highest) + last_digits
   }
 }
 
@@ -71,8 +68,7 @@ test "a table is no surer than its heavy cases allow, whatever light ones join t
   })
 
   // All the light cases together are worth less than one more.
-  folded = fit_in_folds(heavy + light, FoldOptions { folds: 2, rounds: 39 })
-  expect_no_surer_than(F64(heavy.size + 1), folded.final_correction)
+  expect_no_surer_than(F64(heavy.size + 1), table_for(heavy + light))
 }
 
 test "weights that fade with age leave no table surer than its recent cases allow" (seed: Int) {
@@ -93,30 +89,31 @@ test "weights that fade with age leave no table surer than its recent cases allo
 
 test "one lucky case doesn't set a table's end" {
   rare = repeated(0.01, 30, 10_000) + [hit(0.011)]
-  expect_corrections(rare, [0.01, 0.011], [0.003, 0.011])
-  expect final_table(rare).apply_within_span(0.3) == 0.3
+  expect_rows(table_for(rare), [row(0.01, 0.01, 0.003), row(0.011, 0.011, 0.011)])
+  expect table_for(rare).apply_within_span(0.3) == 0.3
 
   common = repeated(0.99, 9970, 10_000) + [miss(0.989)]
-  expect_corrections(common, [0.99, 0.989], [0.997, 0.989])
+  expect_rows(table_for(common), [row(0.989, 0.989, 0.989), row(0.99, 0.99, 0.997)])
 }
 
 test "pools of under ten cases at the top are capped, unless one of ten is above them" {
   below = repeated(0.1, 50, 1000) + repeated(0.2, 2, 4)
   factor = each(1.0, 0.1)
-  predictions = [0.1, 0.2, 0.3]
-  expect_corrections(rescaled(below + repeated(0.3, 7, 9), factor), predictions, [0.05, 0.2, 0.3])
-  expect_corrections(rescaled(below + repeated(0.3, 8, 10), factor), predictions, [0.05, 0.5, 0.8])
+  nine = table_for(rescaled(below + repeated(0.3, 7, 9), factor))
+  expect_rows(nine, [row(0.1, 0.1, 0.05), row(0.2, 0.2, 0.2), row(0.3, 0.3, 0.3)])
+  ten = table_for(rescaled(below + repeated(0.3, 8, 10), factor))
+  expect_rows(ten, [row(0.1, 0.1, 0.05), row(0.2, 0.2, 0.5), row(0.3, 0.3, 0.8)])
 }
 
 test "a capped pool is joined at its cap, and weighs one average case more" {
-  rows = final_table(repeated(0.6, 900, 1000) + repeated(0.7, 3, 3)).rows
-  expect rows.map(row => (F64(row.lowest), F64(row.highest))) == [(0.6, 0.7)]
-  expect rows[0].corrected.is_near(902.8 / 1004.0, last_digits)
+  cases = repeated(0.6, 900, 1000) + repeated(0.7, 3, 3)
+  expect_rows(table_for(cases), [row(0.6, 0.7, 902.8 / 1004.0)])
 }
 
 test "a thin pool may still pull an end in, and is trusted if every pool is thin" {
-  expect_corrections(repeated(0.1, 50, 1000) + repeated(0.9, 2, 4), [0.9], [0.5])
-  expect_corrections(repeated(0.6, 5, 5), [0.6], [5.0 / 6.0])
+  cases = repeated(0.1, 50, 1000) + repeated(0.9, 2, 4)
+  expect_rows(table_for(cases), [row(0.1, 0.1, 0.05), row(0.9, 0.9, 0.5)])
+  expect_rows(table_for(repeated(0.6, 5, 5)), [row(0.6, 0.6, 5.0 / 6.0)])
 }
 
 // This is exact for whole weights.

@@ -1,50 +1,44 @@
-import calibration { Case, InvalidCases, InvalidOptions, Options, fit_correction }
-import ./helpers { cases_between, share_that_happened, stated_mean }
+import calibration { Case, InvalidCases, InvalidOptions, Options, Row, fit_correction }
+import ./helpers { cases_between, row, share_that_happened, stated_mean, table_for }
 import ./samples {
   Samples, WildSamples, any_factor, cases_of, hit, miss, repeated, rescaled, wild_cases_of,
   wild_predictions, with_runs,
 }
 
-// The rows of a correction that's fitted to exactly these cases.
-fn fitted_rows(cases: [Case]) -> List<(F64, F64, F64)> {
-  tested = fit_correction(cases + [hit(0.5)], Options { hold_out: :last(1) })
-  tested.correction.rows.map(row => (F64(row.lowest), F64(row.highest), F64(row.corrected)))
-}
-
 test "the correction follows the reliability curve" {
-  expect fitted_rows(repeated(0.1, 3, 10) + repeated(0.9, 7, 10))
-    == [(0.1, 0.1, 0.3), (0.9, 0.9, 0.7)]
+  expect table_for(repeated(0.1, 3, 10) + repeated(0.9, 7, 10)).rows
+    == [row(0.1, 0.1, 0.3), row(0.9, 0.9, 0.7)]
 }
 
 test "a run of misses or hits isn't corrected to certainty" {
   timid = repeated(0.4, 0, 3) + repeated(0.5, 1, 2) + repeated(0.6, 4, 4)
-  expect fitted_rows(timid) == [(0.4, 0.4, 0.25), (0.5, 0.5, 0.5), (0.6, 0.6, 0.8)]
-  expect fitted_rows([hit(0.3, 7.0)]) == [(0.3, 0.3, 0.5)]
+  expect table_for(timid).rows == [row(0.4, 0.4, 0.25), row(0.5, 0.5, 0.5), row(0.6, 0.6, 0.8)]
+  expect table_for([hit(0.3, 7.0)]).rows == [row(0.3, 0.3, 0.5)]
 
   bold = repeated(0.1, 0, 3) + repeated(0.5, 1, 2) + repeated(0.9, 4, 4)
-  expect fitted_rows(bold) == [(0.1, 0.1, 0.1), (0.5, 0.5, 0.5), (0.9, 0.9, 0.9)]
-  expect fitted_rows([hit(0.9, 7.0)]) == [(0.9, 0.9, 0.9)]
+  expect table_for(bold).rows == [row(0.1, 0.1, 0.1), row(0.5, 0.5, 0.5), row(0.9, 0.9, 0.9)]
+  expect table_for([hit(0.9, 7.0)]).rows == [row(0.9, 0.9, 0.9)]
 }
 
 test "a run gets one imaginary case of its average weight, however long it is" {
   count = each(1, 2, 50, 51, 999, 20_000)
   weight = each(1.0, 0.25, 8.0)
   (low, high) = each((0.1, 0.9), (0.5, 0.5))
-  expect fitted_rows(rescaled(repeated(low, 0, count), weight))
-    == [(low, low, min(1.0 / F64(count + 1), low))]
-  expect fitted_rows(rescaled(repeated(high, count, count), weight))
-    == [(high, high, max(F64(count) / F64(count + 1), high))]
+  expect table_for(rescaled(repeated(low, 0, count), weight)).rows
+    == [row(low, low, min(1.0 / F64(count + 1), low))]
+  expect table_for(rescaled(repeated(high, count, count), weight)).rows
+    == [row(high, high, max(F64(count) / F64(count + 1), high))]
 }
 
 test "a rare outcome is believed if many cases show it, but not if one heavy case does" {
   many = repeated(0.1, 1, 20_000) + repeated(0.9, 19_999, 20_000)
-  expect fitted_rows(many) == [(0.1, 0.1, 0.00005), (0.9, 0.9, 0.99995)]
+  expect table_for(many).rows == [row(0.1, 0.1, 0.00005), row(0.9, 0.9, 0.99995)]
   heavy = [hit(0.1), miss(0.1, 1e12 - 1.0), hit(0.9, 1e12 - 1.0), miss(0.9)]
-  expect fitted_rows(heavy) == [(0.1, 0.1, 0.1), (0.9, 0.9, 0.9)]
+  expect table_for(heavy).rows == [row(0.1, 0.1, 0.1), row(0.9, 0.9, 0.9)]
 }
 
 test "one lucky hit at the top joins the pool below" {
-  expect fitted_rows(repeated(0.7, 5, 6) + [hit(0.75)]) == [(0.7, 0.75, 0.8125)]
+  expect table_for(repeated(0.7, 5, 6) + [hit(0.75)]).rows == [row(0.7, 0.75, 0.8125)]
 }
 
 test "the trial weighs the errors of the held-out cases alone" {
@@ -116,7 +110,7 @@ test "a fitted correction keeps order and range, even for extreme numbers" (samp
 
 // Nothing in a row's cases speaks for a value beyond both what happened and what they stated.
 fn expect_supported_rows(cases: [Case]) {
-  for (lowest, highest, corrected) in fitted_rows(cases) {
+  for Row { lowest, highest, corrected } in table_for(cases).rows {
     own = cases_between(cases, lowest, highest)
     observed = share_that_happened(own)
     stated = stated_mean(own)

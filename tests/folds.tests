@@ -1,8 +1,8 @@
 import calibration {
-  Case, Correction, FoldOptions, FoldedCorrection, InvalidCases, InvalidFolds, InvalidOptions,
-  Verdict, fit_in_folds,
+  Case, FoldOptions, FoldedCorrection, InvalidCases, InvalidFolds, InvalidOptions, Verdict,
+  fit_in_folds,
 }
-import ./helpers { last_digits }
+import ./helpers { expect_rows, last_digits, row }
 import ./samples { hit, repeated, rescaled }
 
 fn in_order(cases: [Case], folds: Int, labels: [Int]? = none) -> FoldedCorrection {
@@ -21,10 +21,6 @@ fn expect_near(found: [F64], expected: [F64]) {
   for at, number in found { expect number.is_near(expected[at], last_digits) }
 }
 
-fn expect_table(correction: Correction, predictions: [F64], corrected: [F64]) {
-  expect_near(predictions.map(prediction => correction.apply(prediction)), corrected)
-}
-
 fn expect_errors(folded: FoldedCorrection, before: F64, after: F64) {
   expect_near([folded.trial.error_before, folded.trial.error_after], [before, after])
 }
@@ -37,8 +33,8 @@ fn two_halves(later_weight: F64) -> List<Case> {
 
 fn expect_folds_of_two_halves(folded: FoldedCorrection) {
   expect folded.folds.map(fold => fold.count) == [20, 20] and folded.trial.count == 40
-  expect_table(folded.folds[0].correction, [0.2, 0.9], [0.3, 0.6])
-  expect_table(folded.folds[1].correction, [0.2, 0.9], [0.2, 0.7])
+  expect_rows(folded.folds[0].correction, [row(0.2, 0.2, 0.3), row(0.9, 0.9, 0.6)])
+  expect_rows(folded.folds[1].correction, [row(0.2, 0.2, 0.2), row(0.9, 0.9, 0.7)])
   expect_near(folded.folds.map(fold => fold.error_before), [0.205, 0.275])
   expect_near(folded.folds.map(fold => fold.error_after), [0.195, 0.235])
   expect folded.cases.map(case => case.fold) == List.filled_by(40, at => at / 20)
@@ -51,14 +47,14 @@ test "each fold judges a table that's fitted to the other, and the final one is 
   expect_folds_of_two_halves(folded)
   expect_errors(folded, 0.24, 0.215)
   expect folded.trial.verdict == :unclear
-  expect_table(folded.final_correction, [0.2, 0.9], [0.25, 0.65])
+  expect_rows(folded.final_correction, [row(0.2, 0.2, 0.25), row(0.9, 0.9, 0.65)])
 }
 
 test "the errors over all the cases, and the final table, go by the weights" {
   folded = in_order(rescaled(two_halves(3.0), each(1.0, 0.1)), 2)
   expect_folds_of_two_halves(folded)
   expect_errors(folded, 0.2575, 0.225)
-  expect_table(folded.final_correction, [0.2, 0.9], [0.275, 0.625])
+  expect_rows(folded.final_correction, [row(0.2, 0.2, 0.275), row(0.9, 0.9, 0.625)])
 }
 
 test "a fold has its own errors, however little it weighs beside another" {
@@ -78,7 +74,9 @@ test "a correction helps if many groups agree, and four are too few" {
   for folded in [unlabeled, by_block, by_five_blocks] {
     expect_errors(folded, 0.205, 0.185)
     expect folded.folds.size == 4
-    for fold in folded.folds { expect_table(fold.correction, [0.2, 0.9], [0.2, 0.7]) }
+    for fold in folded.folds {
+      expect_rows(fold.correction, [row(0.2, 0.2, 0.2), row(0.9, 0.9, 0.7)])
+    }
   }
 }
 
@@ -89,7 +87,7 @@ test "cases that share their day's luck don't count as separate evidence" {
   expect unlabeled.trial.verdict == :helps and by_day.trial.verdict == :unclear
   for folded in [unlabeled, by_day] {
     expect_errors(folded, 0.25, 0.21)
-    for fold in folded.folds { expect_table(fold.correction, [0.5], [0.7]) }
+    for fold in folded.folds { expect_rows(fold.correction, [row(0.5, 0.5, 0.7)]) }
   }
 }
 
@@ -97,17 +95,17 @@ test "a spell without a storm gets a table that takes the risk out, as README.md
   cases = blocks(30, _ => repeated(0.0376, 2, 100))
   folded = fit_in_folds(cases, labels: in_blocks(cases, 100))
   expect folded.trial.verdict == :helps
-  expect_table(folded.final_correction, [0.0376], [0.02])
+  expect_rows(folded.final_correction, [row(0.0376, 0.0376, 0.02)])
 }
 
 test "tables that are wrong for each other's folds hurt, if there are enough groups to tell" {
   cases = repeated(0.5, 800, 1000) + repeated(0.5, 200, 1000)
   folded = in_order(cases, 2)
-  expect_table(folded.folds[0].correction, [0.5], [0.2])
-  expect_table(folded.folds[1].correction, [0.5], [0.8])
+  expect_rows(folded.folds[0].correction, [row(0.5, 0.5, 0.2)])
+  expect_rows(folded.folds[1].correction, [row(0.5, 0.5, 0.8)])
   expect_errors(folded, 0.25, 0.52)
   expect folded.trial.verdict == :hurts
-  expect_table(folded.final_correction, [0.5], [0.5])
+  expect_rows(folded.final_correction, [row(0.5, 0.5, 0.5)])
   expect in_order(cases, 2, in_blocks(cases, 1000)).trial.verdict == :unclear
 }
 

@@ -1,8 +1,10 @@
 // What several files of tests share. The arithmetic here is the tests' own, so it mustn't call the
 // package's, or one slip would change both.
-import calibration { Case, Correction, Options, Probability, Row, Verdict, fit_correction }
+import calibration {
+  Case, Correction, FoldOptions, Options, Probability, Row, Verdict, fit_correction, fit_in_folds,
+}
 import json { Json }
-import ./samples { rescaled }
+import ./samples { hit, rescaled }
 
 // How far rounding may take a number from 0 to 1 off its exact value.
 pub const last_digits = 1e-15
@@ -33,6 +35,33 @@ pub fn held_out_verdict(fitting: [Case], judging: [Case], factor: F64 = 1.0) -> 
 
 pub fn row(lowest: Probability, highest: Probability, corrected: Probability) -> Row {
   Row { lowest, highest, corrected }
+}
+
+// Returns the table that's fitted to exactly these cases. It has to be the same whether they're
+// what a hold-out leaves, or all the cases of a call in folds.
+pub fn table_for(cases: [Case]) -> Correction {
+  tested = fit_correction(cases + [hit(0.5)], Options { hold_out: :last(1), rounds: 39 })
+  if cases.size > 1 {
+    folded = fit_in_folds(cases, FoldOptions { folds: 2, rounds: 39 })
+    expect folded.final_correction.rows == tested.correction.rows
+  }
+
+  tested.correction
+}
+
+// Returns the lowest and the highest prediction of each row.
+pub fn row_ends(rows: [Row]) -> List<(F64, F64)> {
+  rows.map(one => (F64(one.lowest), F64(one.highest)))
+}
+
+// The table has just these rows, apart from their values' last digits, and corrects by them.
+pub fn expect_rows(correction: Correction, expected: [Row]) {
+  expect row_ends(correction.rows) == row_ends(expected)
+  for at, found in correction.rows {
+    expect found.corrected.is_near(expected[at].corrected, last_digits * expected[at].corrected)
+    expect correction.apply(found.lowest) == found.corrected
+    expect correction.apply(found.highest) == found.corrected
+  }
 }
 
 data Saved { rows: List<Row> }

@@ -4,6 +4,7 @@ import calibration {
   fit_correction, fit_in_folds,
 }
 import random
+import ./helpers { row_ends }
 import ./plain
 import ./samples { on_a_schedule, repeated, with_runs }
 
@@ -50,8 +51,7 @@ fn expect_ranges(found: [Range], expected: [Range]) {
 }
 
 fn expect_plain_table(correction: Correction, rows: [(F64, F64, F64)], cases: [Case]) {
-  expect correction.rows.map(row => (F64(row.lowest), F64(row.highest)))
-    == rows.map(row => (row.0, row.1))
+  expect row_ends(correction.rows) == rows.map(row => (row.0, row.1))
 
   for prediction in [0.0, 1.0][..] + cases.map(case => case.prediction) {
     expect correction.apply(prediction).is_near(plain.corrected(rows, prediction), plain_drift)

@@ -1,10 +1,9 @@
 // Only the ratios of weights count, though most weights and their sums are rounded.
 import calibration {
-  Band, Case, Correction, FoldOptions, Options, Range, check, fit_correction, fit_in_folds,
-  reliability_curve,
+  Band, Case, FoldOptions, Options, Range, check, fit_correction, fit_in_folds, reliability_curve,
 }
 import random
-import ./helpers { held_out_verdict, last_digits }
+import ./helpers { expect_rows, held_out_verdict, last_digits, row, row_ends, table_for }
 import ./samples { Samples, any_factor, full_of_ties, hit, miss, repeated, rescaled, with_runs }
 
 fn expect_one_pool(cases: [Case], lowest: F64, highest: F64, frequency: F64) {
@@ -25,10 +24,8 @@ test "neighbors with equal frequencies share a pool and a range, though their we
 }
 
 test "neighbors with equal frequencies share a row of the correction" {
-  cases = rescaled(repeated(0.3, 1, 2) + repeated(0.6, 3, 6) + [hit(0.5)], 0.1)
-  rows = fit_correction(cases, Options { hold_out: :last(1) }).correction.rows
-  expect rows.map(row => (F64(row.lowest), F64(row.highest))) == [(0.3, 0.6)]
-  expect rows[0].corrected.is_near(0.5, last_digits)
+  cases = rescaled(repeated(0.3, 1, 2) + repeated(0.6, 3, 6), 0.1)
+  expect_rows(table_for(cases), [row(0.3, 0.6, 0.5)])
 }
 
 // Returns the cases with a weight of 0.7 for those that happened, and 0.1 for the others.
@@ -74,16 +71,7 @@ test "rescaling leaves the pools and the correction's rows as they were" (seed: 
     expect (pool.weight / factor / before[at].weight).is_near(1.0, last_digits)
   }
 
-  // The last case is held out, so that the ties among the others are left whole.
-  options = Options { hold_out: :last(1), rounds: 39 }
-  rows_before = fit_correction(cases + [hit(0.5)], options).correction.rows
-  rows_after = fit_correction(rescaled(cases + [hit(0.5)], factor), options).correction.rows
-  expect rows_after.map(row => (row.lowest, row.highest))
-    == rows_before.map(row => (row.lowest, row.highest))
-
-  for at, row in rows_after {
-    expect row.corrected.is_near(rows_before[at].corrected, last_digits)
-  }
+  expect_rows(table_for(rescaled(cases, factor)), table_for(cases).rows)
 }
 
 test "frequencies are equal if they differ by up to 1e-14 of the larger, at any size" {
@@ -103,9 +91,8 @@ test "a pool that grows by one prediction at a time doesn't drift from its equal
 
 test "a frequency that's 1 apart from rounding isn't corrected to certainty" {
   (stated, corrected) = each((0.4, 0.5), (0.6, 0.6), (0.9, 0.9))
-  cases = rescaled([hit(stated, 1e16), miss(stated), hit(0.5)], each(1.0, 0.1))
-  rows = fit_correction(cases, Options { hold_out: :last(1) }).correction.rows
-  expect rows[0].corrected.is_near(corrected, last_digits)
+  cases = rescaled([hit(stated, 1e16), miss(stated)], each(1.0, 0.1))
+  expect_rows(table_for(cases), [row(stated, stated, corrected)])
 }
 
 test "a frequency that equals a limit of its band is inside it" {
@@ -252,12 +239,7 @@ fn expect_correction_kept(cases: [Case], factor: F64) {
   before = fit_correction(cases + cases, options)
   after = fit_correction(rescaled(cases + cases, factor), options)
   expect after.trial.verdict == before.trial.verdict
-  expect after.correction.rows.map(row => (row.lowest, row.highest))
-    == before.correction.rows.map(row => (row.lowest, row.highest))
-
-  for at, row in after.correction.rows {
-    expect row.corrected.is_near(before.correction.rows[at].corrected, last_digits * row.corrected)
-  }
+  expect_rows(after.correction, before.correction.rows)
 }
 
 test "rescaling leaves the rows and the verdict as they were, with runs at the ends" (seed: Int) {
@@ -269,25 +251,21 @@ test "rescaling leaves the rows and the verdict as they were, with runs at the e
 test "a run whose mean equals its neighbor's frequency shares its row, at any scale" {
   low = [miss(0.05), miss(0.15)][..] + repeated(0.2, 1, 10)
   high = repeated(0.8, 9, 10) + [hit(0.85), hit(0.95)]
-  cases = rescaled(low + high + [hit(0.5)], each(rounding_factors))
-  rows = fit_correction(cases, Options { hold_out: :last(1) }).correction.rows
-  expect rows.map(row => (F64(row.lowest), F64(row.highest))) == [(0.05, 0.2), (0.8, 0.95)]
+  cases = rescaled(low + high, each(rounding_factors))
+  expect_rows(table_for(cases), [row(0.05, 0.2, 0.1), row(0.8, 0.95, 0.9)])
 }
 
 test "a pool that's worth exactly ten cases isn't thin, at any scale" {
   // The weights total 20, and their squares 40.
   top = rescaled(repeated(0.3, 3, 3), 3.0) + [hit(0.3, 2.0)] + repeated(0.3, 5, 9)
-  cases = rescaled(repeated(0.1, 5, 100) + top + [hit(0.5)], F64(each(1..=30)) / 10.0)
-  rows = fit_correction(cases, Options { hold_out: :last(1) }).correction.rows
-  expect rows[1].corrected.is_near(0.8, last_digits)
+  cases = rescaled(repeated(0.1, 5, 100) + top, F64(each(1..=30)) / 10.0)
+  expect_rows(table_for(cases), [row(0.1, 0.1, 0.05), row(0.3, 0.3, 0.8)])
 }
 
 test "a pool that's exactly at its limit isn't moved, and so weighs no more, at any scale" {
   // The upper pool is worth two cases, and a third of it happened. The miss goes in at 0.4.
-  cases = [miss(0.4), hit(0.5), hit(0.5), miss(0.5, 4.0), hit(0.5)]
-  options = Options { hold_out: :last(1) }
-  rows = fit_correction(rescaled(cases, F64(each(1..=30)) / 10.0), options).correction.rows
-  expect rows.size == 1 and rows[0].corrected.is_near(2.8 / 8.0, last_digits)
+  cases = rescaled([miss(0.4), hit(0.5), hit(0.5), miss(0.5, 4.0)], F64(each(1..=30)) / 10.0)
+  expect_rows(table_for(cases), [row(0.4, 0.5, 2.8 / 8.0)])
 }
 
 test "a tiny weight times a tiny prediction isn't lost" {
@@ -338,10 +316,6 @@ test "rescaling leaves the ranges of nearly certain predictions as they were" (s
   expect_ranges_kept(cases + repeated(0.5, 1, 2), any_factor(seed))
 }
 
-fn spans(correction: Correction) -> List<(F64, F64)> {
-  correction.rows.map(row => (F64(row.lowest), F64(row.highest)))
-}
-
 test "rescaling leaves the folds, their tables' pools and the verdict as they were" (seed: Int) {
   var rng = random.new(seed)
   cases = each(full_of_ties(seed), with_runs(seed))
@@ -358,9 +332,9 @@ test "rescaling leaves the folds, their tables' pools and the verdict as they we
   for factor in [any_factor(seed), 0.1, 5e-324, 1e287] {
     after = fit_in_folds(rescaled(cases, factor), options, labels)
     expect after.cases.map(case => case.fold) == before.cases.map(case => case.fold)
-    expect after.folds.map(fold => spans(fold.correction))
-      == before.folds.map(fold => spans(fold.correction))
-    expect spans(after.final_correction) == spans(before.final_correction)
+    expect after.folds.map(fold => row_ends(fold.correction.rows))
+      == before.folds.map(fold => row_ends(fold.correction.rows))
+    expect row_ends(after.final_correction.rows) == row_ends(before.final_correction.rows)
     expect after.trial.verdict == before.trial.verdict
   }
 }

@@ -1,6 +1,6 @@
 // Applying a table only within its span.
 import calibration { Correction, FoldOptions, NotAProbability, fit_correction, fit_in_folds }
-import ./helpers { last_digits, restored_from_json, row }
+import ./helpers { last_digits, restored_from_json, row, row_ends, table_for }
 import ./samples { WildSamples, repeated, wild_cases_of, wild_predictions }
 
 fn two_rows() -> Correction {
@@ -8,10 +8,10 @@ fn two_rows() -> Correction {
 }
 
 fn calm_season() -> Correction {
-  fit_in_folds(repeated(0.1, 50, 1000) + repeated(0.3, 200, 1000)).final_correction
+  table_for(repeated(0.1, 50, 1000) + repeated(0.3, 200, 1000))
 }
 
-fn one_row() -> Correction { fit_in_folds(repeated(0.9, 140, 200)).final_correction }
+fn one_row() -> Correction { table_for(repeated(0.9, 140, 200)) }
 
 fn expect_both_ways(correction: Correction, prediction: F64, corrected: F64) {
   expect correction.apply(prediction).is_near(corrected, last_digits)
@@ -47,7 +47,7 @@ test "a prediction outside the span comes back as it was, however near it is" {
 
 test "a span can be a single prediction" {
   correction = one_row()
-  expect correction.rows.map(only => (F64(only.lowest), F64(only.highest))) == [(0.9, 0.9)]
+  expect row_ends(correction.rows) == [(0.9, 0.9)]
   expect_both_ways(correction, 0.9, 0.7)
   for prediction in [0.95, 0.2] {
     expect_left_alone(correction, prediction)
