@@ -1,5 +1,5 @@
 import calibration {
-  Case, InvalidCases, InvalidOptions, Options, check, decompose, fit_correction, reliability_curve,
+  InvalidCases, InvalidOptions, Options, check, decompose, fit_correction, reliability_curve,
 }
 import ./samples { WildSamples, drawn, hit, miss, repeated, wild_cases_of }
 

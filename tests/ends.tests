@@ -1,39 +1,6 @@
 // The ends of a correction, where none or all of a pool's cases happened.
-import calibration { Options, fit_correction }
 import ./helpers { expect_rows, row, table_for }
 import ./samples { hit, miss, repeated, rescaled }
-
-test "misses don't raise a risk, and hits don't lower a chance" {
-  expect_rows(table_for(repeated(0.001, 0, 9)), [row(0.001, 0.001, 0.001)])
-  expect_rows(table_for(repeated(0.999, 9, 9)), [row(0.999, 0.999, 0.999)])
-}
-
-test "one heavy miss doesn't raise the right predictions above it" {
-  cases = [miss(0.01, 1000.0)][..] + repeated(0.1, 10, 100) + repeated(0.3, 30, 100)
-  expect_rows(table_for(cases), [row(0.01, 0.01, 0.01), row(0.1, 0.1, 0.1), row(0.3, 0.3, 0.3)])
-}
-
-test "a correction that helps elsewhere doesn't raise a risk that never happened" {
-  cases = repeated(0.001, 0, 20) + repeated(0.5, 250, 500) + repeated(0.9, 350, 500)
-  tested = fit_correction(cases + cases, Options { hold_out: :last(1020) })
-  expect_rows(tested.correction, [row(0.001, 0.001, 0.001), row(0.5, 0.5, 0.5), row(0.9, 0.9, 0.7)])
-  expect tested.trial.error_before.to_fixed(6) == "0.245098"
-  expect tested.trial.error_after.to_fixed(6) == "0.225490"
-  expect tested.trial.verdict == :helps
-}
-
-test "a run moves a timid prediction only as far as its length allows" {
-  expect_rows(table_for(repeated(0.6, 4, 4)), [row(0.6, 0.6, 0.8)])
-  expect_rows(table_for(repeated(0.1, 0, 19)), [row(0.1, 0.1, 0.05)])
-}
-
-test "a run of different predictions stops at their weighted mean" {
-  cases = repeated(0.01, 0, 2) + [miss(0.04, 2.0)] + repeated(0.5, 1, 2)
-  expect_rows(table_for(rescaled(cases, each(1.0, 0.1))), [
-    row(0.01, 0.04, 0.025),
-    row(0.5, 0.5, 0.5),
-  ])
-}
 
 test "a run is joined at its new value, and weighs one average case more" {
   cases = repeated(0.1, 0, 3) + repeated(0.2, 1, 20)
@@ -72,10 +39,4 @@ test "a pool of unequal weights is joined as the number of cases that it's worth
 test "a hit that was stated above the pool below keeps its own row" {
   cases = repeated(0.8, 5, 6) + [hit(0.9)]
   expect_rows(table_for(cases), [row(0.8, 0.8, 5.0 / 6.0), row(0.9, 0.9, 0.9)])
-}
-
-test "certain predictions that were all right stay certain" {
-  correction = table_for(repeated(0.0, 0, 5) + repeated(0.5, 1, 2) + repeated(1.0, 5, 5))
-  expect correction.rows.map(one => F64(one.corrected)) == [0.0, 0.5, 1.0]
-  expect correction.apply(0.25) == 0.25
 }

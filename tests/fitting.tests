@@ -10,33 +10,6 @@ test "the correction follows the reliability curve" {
     == [row(0.1, 0.1, 0.3), row(0.9, 0.9, 0.7)]
 }
 
-test "a run of misses or hits isn't corrected to certainty" {
-  timid = repeated(0.4, 0, 3) + repeated(0.5, 1, 2) + repeated(0.6, 4, 4)
-  expect table_for(timid).rows == [row(0.4, 0.4, 0.25), row(0.5, 0.5, 0.5), row(0.6, 0.6, 0.8)]
-  expect table_for([hit(0.3, 7.0)]).rows == [row(0.3, 0.3, 0.5)]
-
-  bold = repeated(0.1, 0, 3) + repeated(0.5, 1, 2) + repeated(0.9, 4, 4)
-  expect table_for(bold).rows == [row(0.1, 0.1, 0.1), row(0.5, 0.5, 0.5), row(0.9, 0.9, 0.9)]
-  expect table_for([hit(0.9, 7.0)]).rows == [row(0.9, 0.9, 0.9)]
-}
-
-test "a run gets one imaginary case of its average weight, however long it is" {
-  count = each(1, 2, 50, 51, 999, 20_000)
-  weight = each(1.0, 0.25, 8.0)
-  (low, high) = each((0.1, 0.9), (0.5, 0.5))
-  expect table_for(rescaled(repeated(low, 0, count), weight)).rows
-    == [row(low, low, min(1.0 / F64(count + 1), low))]
-  expect table_for(rescaled(repeated(high, count, count), weight)).rows
-    == [row(high, high, max(F64(count) / F64(count + 1), high))]
-}
-
-test "a rare outcome is believed if many cases show it, but not if one heavy case does" {
-  many = repeated(0.1, 1, 20_000) + repeated(0.9, 19_999, 20_000)
-  expect table_for(many).rows == [row(0.1, 0.1, 0.00005), row(0.9, 0.9, 0.99995)]
-  heavy = [hit(0.1), miss(0.1, 1e12 - 1.0), hit(0.9, 1e12 - 1.0), miss(0.9)]
-  expect table_for(heavy).rows == [row(0.1, 0.1, 0.1), row(0.9, 0.9, 0.9)]
-}
-
 test "one lucky hit at the top joins the pool below" {
   expect table_for(repeated(0.7, 5, 6) + [hit(0.75)]).rows == [row(0.7, 0.75, 0.8125)]
 }

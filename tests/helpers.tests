@@ -49,6 +49,22 @@ pub fn table_for(cases: [Case]) -> Correction {
   tested.correction
 }
 
+// Returns the final table, each fold's and the held-out trial's, with the cases that fitted them.
+pub fn every_table(cases: [Case]) -> List<(Correction, List<Case>)> {
+  folded = fit_in_folds(cases, FoldOptions { folds: 2, rounds: 39 })
+  tested = fit_correction(cases, Options { rounds: 39 })
+  [
+    (folded.final_correction, copy cases),
+    (folded.folds[0].correction, those(cases, at => folded.cases[at].fold != 0)),
+    (folded.folds[1].correction, those(cases, at => folded.cases[at].fold != 1)),
+    (tested.correction, those(cases, at => not tested.is_held_out[at])),
+  ]
+}
+
+fn those(cases: [Case], is_wanted: fn(Int) -> Bool) -> List<Case> {
+  List.filled_by(cases.size, at => at).filter(at => is_wanted(at)).map(at => cases[at])
+}
+
 // Returns the lowest and the highest prediction of each row.
 pub fn row_ends(rows: [Row]) -> List<(F64, F64)> {
   rows.map(one => (F64(one.lowest), F64(one.highest)))

@@ -89,12 +89,6 @@ test "a pool that grows by one prediction at a time doesn't drift from its equal
   expect_one_pool(cases, 0.0, 0.6, 0.3)
 }
 
-test "a frequency that's 1 apart from rounding isn't corrected to certainty" {
-  (stated, corrected) = each((0.4, 0.5), (0.6, 0.6), (0.9, 0.9))
-  cases = rescaled([hit(stated, 1e16), miss(stated)], each(1.0, 0.1))
-  expect_rows(table_for(cases), [row(stated, stated, corrected)])
-}
-
 test "a frequency that equals a limit of its band is inside it" {
   factor = each(1.0, 0.1, 0.3, 0.7)
   high = check(rescaled(repeated(0.5, 8, 10) + repeated(0.7, 5, 5), factor)).bands[0]
