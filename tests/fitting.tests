@@ -1,18 +1,6 @@
-import calibration { Case, InvalidCases, InvalidOptions, Options, Row, fit_correction }
-import ./helpers { cases_between, row, share_that_happened, stated_mean, table_for }
-import ./samples {
-  Samples, WildSamples, any_factor, cases_of, hit, miss, repeated, rescaled, wild_cases_of,
-  wild_predictions, with_runs,
-}
-
-test "the correction follows the reliability curve" {
-  expect table_for(repeated(0.1, 3, 10) + repeated(0.9, 7, 10)).rows
-    == [row(0.1, 0.1, 0.3), row(0.9, 0.9, 0.7)]
-}
-
-test "one lucky hit at the top joins the pool below" {
-  expect table_for(repeated(0.7, 5, 6) + [hit(0.75)]).rows == [row(0.7, 0.75, 0.8125)]
-}
+// Holding cases out of a fit. The rules for the table itself are tested in table/.
+import calibration { Case, InvalidCases, InvalidOptions, Options, fit_correction }
+import ./samples { Samples, cases_of, hit, miss, repeated }
 
 test "the trial weighs the errors of the held-out cases alone" {
   cases = repeated(1.0, 3, 4) + [hit(1.0), miss(1.0, 3.0)]
@@ -73,38 +61,6 @@ test "replacing the held-out cases doesn't change the correction" (samples: Samp
   })
 
   expect fit_correction(replaced, Options { seed }).correction.rows == tested.correction.rows
-}
-
-test "a fitted correction keeps order and range, even for extreme numbers" (samples: WildSamples) {
-  correction = fit_correction(wild_cases_of(samples)).correction
-  corrected = wild_predictions.map(prediction => correction.apply(prediction))
-  expect corrected.is_sorted() and corrected.all(value => 0.0 <= value <= 1.0)
-}
-
-// Nothing in a row's cases speaks for a value beyond both what happened and what they stated.
-fn expect_supported_rows(cases: [Case]) {
-  for Row { lowest, highest, corrected } in table_for(cases).rows {
-    own = cases_between(cases, lowest, highest)
-    observed = share_that_happened(own)
-    stated = stated_mean(own)
-    rounding = 1e-14 * corrected + 1e-300
-    expect min(observed, stated) - rounding <= corrected <= max(observed, stated) + rounding
-  }
-}
-
-test "a row is between what happened and what was stated" (samples: Samples) {
-  expect_supported_rows(cases_of(samples))
-}
-
-test "a row is between them for extreme numbers too" (samples: WildSamples) {
-  expect_supported_rows(wild_cases_of(samples))
-}
-
-test "a row is between them when there are runs at the ends, at any scale" (seed: Int) {
-  cases = with_runs(seed)
-  for factor in [1.0, any_factor(seed), 5e-324, 1e287] {
-    expect_supported_rows(rescaled(cases, factor))
-  }
 }
 
 test "the default options are those in README.md" {

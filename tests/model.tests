@@ -6,7 +6,7 @@ import calibration {
 import random
 import ./helpers { row_ends }
 import ./plain
-import ./samples { on_a_schedule, repeated, with_runs }
+import ./samples { on_a_schedule, repeated, with_lopsided_ends }
 
 // The plain version's sums drift, so it's right to fewer digits than the package is.
 const plain_drift = 1e-13
@@ -144,10 +144,10 @@ test "a correction with many rows, judged on thousands of cases, is the plain ve
   expect_plain_correction(fitted, exact + cases, options)
 }
 
-test "a correction with runs at its ends is the plain version's" (seed: Int) {
+test "a correction with lopsided ends is the plain version's" (seed: Int) {
   var rng = random.new(seed)
   judging = any_cases(edit rng, 40)
-  cases = with_runs(seed) + judging
+  cases = with_lopsided_ends(seed) + judging
   options = Options { ..any_options(edit rng), hold_out: :last(judging.size) }
   expect_plain_correction(fit_correction(cases, options), cases, options)
 }

@@ -3,8 +3,11 @@ import calibration {
   Band, Case, FoldOptions, Options, Range, check, fit_correction, fit_in_folds, reliability_curve,
 }
 import random
-import ./helpers { expect_rows, held_out_verdict, last_digits, row, row_ends, table_for }
-import ./samples { Samples, any_factor, full_of_ties, hit, miss, repeated, rescaled, with_runs }
+import ./helpers { expect_rows, held_out_verdict, last_digits, row_ends, table_for }
+import ./samples {
+  Samples, any_factor, full_of_ties, hit, miss, repeated, rescaled, rounding_factors,
+  with_lopsided_ends,
+}
 
 fn expect_one_pool(cases: [Case], lowest: F64, highest: F64, frequency: F64) {
   curve = reliability_curve(cases)
@@ -21,11 +24,6 @@ test "neighbors with equal frequencies share a pool and a range, though their we
   expect ranges.map(range => (range.lowest, range.highest, range.count)) == [(0.8, 0.9, 60)]
   expect ranges[0].stated.is_near(13.0 / 15.0, last_digits)
   expect ranges[0].observed.is_near(0.6, last_digits)
-}
-
-test "neighbors with equal frequencies share a row of the correction" {
-  cases = rescaled(repeated(0.3, 1, 2) + repeated(0.6, 3, 6), 0.1)
-  expect_rows(table_for(cases), [row(0.3, 0.6, 0.5)])
 }
 
 // Returns the cases with a weight of 0.7 for those that happened, and 0.1 for the others.
@@ -118,8 +116,6 @@ test "rescaling leaves the same points outside their bands, and the bands rising
     expect band.high.is_near(before[at].high, last_digits)
   }
 }
-
-const rounding_factors: List<F64> = [1.0, 0.1, 0.3, 0.7, 0.005, 1.1]
 
 fn overconfident_spans(cases: [Case], factor: F64) -> List<(F64, F64)> {
   report = check(rescaled(cases, factor), Options { rounds: 199 })
@@ -236,30 +232,10 @@ fn expect_correction_kept(cases: [Case], factor: F64) {
   expect_rows(after.correction, before.correction.rows)
 }
 
-test "rescaling leaves the rows and the verdict as they were, with runs at the ends" (seed: Int) {
+test "rescaling leaves the rows and the verdict as they were, with lopsided ends" (seed: Int) {
   for factor in [any_factor(seed), 0.1, 5e-324, 1e287] {
-    expect_correction_kept(with_runs(seed), factor)
+    expect_correction_kept(with_lopsided_ends(seed), factor)
   }
-}
-
-test "a run whose mean equals its neighbor's frequency shares its row, at any scale" {
-  low = [miss(0.05), miss(0.15)][..] + repeated(0.2, 1, 10)
-  high = repeated(0.8, 9, 10) + [hit(0.85), hit(0.95)]
-  cases = rescaled(low + high, each(rounding_factors))
-  expect_rows(table_for(cases), [row(0.05, 0.2, 0.1), row(0.8, 0.95, 0.9)])
-}
-
-test "a pool that's worth exactly ten cases isn't thin, at any scale" {
-  // The weights total 20, and their squares 40.
-  top = rescaled(repeated(0.3, 3, 3), 3.0) + [hit(0.3, 2.0)] + repeated(0.3, 5, 9)
-  cases = rescaled(repeated(0.1, 5, 100) + top, F64(each(1..=30)) / 10.0)
-  expect_rows(table_for(cases), [row(0.1, 0.1, 0.05), row(0.3, 0.3, 0.8)])
-}
-
-test "a pool that's exactly at its limit isn't moved, and so weighs no more, at any scale" {
-  // The upper pool is worth two cases, and a third of it happened. The miss goes in at 0.4.
-  cases = rescaled([miss(0.4), hit(0.5), hit(0.5), miss(0.5, 4.0)], F64(each(1..=30)) / 10.0)
-  expect_rows(table_for(cases), [row(0.4, 0.5, 2.8 / 8.0)])
 }
 
 test "a tiny weight times a tiny prediction isn't lost" {
@@ -312,7 +288,7 @@ test "rescaling leaves the ranges of nearly certain predictions as they were" (s
 
 test "rescaling leaves the folds, their tables' pools and the verdict as they were" (seed: Int) {
   var rng = random.new(seed)
-  cases = each(full_of_ties(seed), with_runs(seed))
+  cases = each(full_of_ties(seed), with_lopsided_ends(seed))
   groups = min([2, 4, 8, 1000][rng.below(4)], cases.size)
   labels = List.filled_by(cases.size, at => at % groups)
   options = FoldOptions {

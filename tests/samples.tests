@@ -92,10 +92,10 @@ pub fn full_of_ties(seed: Int) -> List<Case> {
   if cases.size < 2 { repeated(0.3, 3, 10) } else { cases }
 }
 
-// Returns cases that start with a run of misses and end with a run of hits. Beside each run are
-// groups where the other outcome is rare, so the correction often has to join them to it.
+// Returns cases whose lowest prediction always missed, and whose highest always hit. Beside each
+// are groups where the other outcome is rare, so a table often has to move pools and join them.
 // Predictions are in thousandths, and weights are whole numbers up to 1,000.
-pub fn with_runs(seed: Int) -> List<Case> {
+pub fn with_lopsided_ends(seed: Int) -> List<Case> {
   var rng = random.new(seed), cases = List<Case>()
   for happened in [false, true] {
     // A group's distance is from certainty, in thousandths.
@@ -113,6 +113,9 @@ pub fn with_runs(seed: Int) -> List<Case> {
 
   cases
 }
+
+// Numbers to rescale weights by, which make them round in different ways.
+pub const rounding_factors: List<F64> = [1.0, 0.1, 0.3, 0.7, 0.005, 1.1]
 
 // Returns a number to rescale weights by, from 1e-280 to 1e280.
 pub fn any_factor(seed: Int) -> F64 {

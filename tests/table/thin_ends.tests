@@ -1,10 +1,11 @@
-// A table mustn't trust a pool further than its cases allow.
+// A pool that counts as fewer than ten cases is thin. Thin pools never push a table's end further
+// out than they stated, unless every pool is thin.
 import calibration { Case, reliability_curve }
 import random
-import ./helpers {
+import ../helpers {
   cases_between, every_table, expect_rows, row, share_that_happened, stated_mean, table_for,
 }
-import ./samples { hit, miss, repeated, rescaled, with_runs }
+import ../samples { hit, miss, repeated, rescaled, with_lopsided_ends }
 
 test "one lucky case doesn't set a table's end" {
   rare = repeated(0.01, 30, 10_000) + [hit(0.011)]
@@ -24,9 +25,11 @@ test "pools of under ten cases at the top are capped, unless one of ten is above
   expect_rows(ten, [row(0.1, 0.1, 0.05), row(0.2, 0.2, 0.5), row(0.3, 0.3, 0.8)])
 }
 
-test "a capped pool is joined at its cap, and weighs one average case more" {
-  cases = repeated(0.6, 900, 1000) + repeated(0.7, 3, 3)
-  expect_rows(table_for(cases), [row(0.6, 0.7, 902.8 / 1004.0)])
+test "a pool that's worth exactly ten cases isn't thin, at any scale" {
+  // The weights total 20, and their squares 40.
+  top = rescaled(repeated(0.3, 3, 3), 3.0) + [hit(0.3, 2.0)] + repeated(0.3, 5, 9)
+  cases = rescaled(repeated(0.1, 5, 100) + top, F64(each(1..=30)) / 10.0)
+  expect_rows(table_for(cases), [row(0.1, 0.1, 0.05), row(0.3, 0.3, 0.8)])
 }
 
 test "a thin pool may still pull an end in, and is trusted if every pool is thin" {
@@ -55,10 +58,12 @@ fn expect_ends_borne_out(cases: [Case]) {
 }
 
 test "thin pools never push a table's end further out than they stated" (seed: Int) {
-  expect_ends_borne_out(with_runs(seed))
+  expect_ends_borne_out(with_lopsided_ends(seed))
 }
 
-test "that holds in a calm season, and in its mirror image" (seed: Int) {
+test "thin pools don't push out the ends of a calm season's table, or of its mirror image" (
+  seed: Int,
+) {
   var rng = random.new(seed)
   heaviest = [1, 4, 200][rng.below(3)]
   calm = List.filled_by(500, _ => {
