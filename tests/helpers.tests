@@ -9,6 +9,9 @@ import ./samples { hit, rescaled }
 // How far rounding may take a number from 0 to 1 off its exact value.
 pub const last_digits = 1e-15
 
+// Wide significance puts the limits where the real frequencies often are.
+pub const touchy = Options { significance: 0.5, rounds: 39 }
+
 // Returns the cases of a pool, a row or a range.
 pub fn cases_between(cases: [Case], lowest: F64, highest: F64) -> List<Case> {
   cases.filter(case => lowest <= case.prediction <= highest)
