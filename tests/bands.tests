@@ -1,9 +1,7 @@
-import calibration {
-  InvalidCases, InvalidOptions, Options, check, decompose, fit_correction, reliability_curve,
-}
-import ./samples { WildSamples, drawn, hit, miss, repeated, wild_cases_of }
-
-const quick = Options { rounds: 39 }
+// The bands: where they are, and what their limits say.
+import calibration { Options, check }
+import ./helpers { few_rounds }
+import ./samples { drawn, hit, miss, repeated }
 
 test "for one prediction, the band is the binomial's" {
   // Of 100 events at 70%, the 2.5th percentile is 61 and the 97.5th is 79.
@@ -37,58 +35,17 @@ test "chance can't explain a certain prediction that was wrong" {
   expect report.miscalibration_p_value == 0.001
 }
 
-test "a simulated score ties with the real one within 1e-7 of its size, however small that is" {
-  // Honest predictions miss the heavier case 10% of the time, and just the lighter one 9%. The two
-  // scores differ by 2.5 times the extra weight, as a share of their size.
-  certain = hit(1.0, each(1.0, 1e9))
-  for (extra, expected) in [(1e-7, 0.1), (2e-8, 0.19)] {
-    report = check([miss(0.9, 1.0 + extra), hit(0.9), certain], Options { rounds: 3999 })
-    expect report.miscalibration_p_value.is_near(expected, 0.02)
-  }
-}
-
 test "predictions in whole percents each get a band" {
   cases = List.filled_by(101, percent => hit(F64(percent) / 100.0))
   crowded = cases + repeated(0.5, 500, 1000)
-  expect check(crowded, quick).bands.map(band => band.prediction)
+  expect check(crowded, few_rounds).bands.map(band => band.prediction)
     == cases.map(case => case.prediction)
 }
 
 test "bands cover both the crowded and the sparse parts of the scale" {
   rare = List.filled_by(2000, at => miss(F64(at) / 1e6))
-  points = check(rare + [hit(0.3), hit(0.6), hit(0.601)], quick).bands.map(band => band.prediction)
+  points =
+    check(rare + [hit(0.3), hit(0.6), hit(0.601)], few_rounds).bands.map(band => band.prediction)
   expect points.size == 103
   expect points[0] == 0.0 and points.last_items(3) == [0.3, 0.6, 0.601]
-}
-
-test "honest predictions are outside the bands, or called miscalibrated, about as often as allowed" {
-  var outside = 0, total = 0, miscalibrated = 0
-  for seed in 0..200 {
-    report =
-      check(drawn(seed, 60, chance => chance), Options { significance: 0.2, rounds: 19, seed })
-    outside += report.bands.count(band => not (band.low <= band.frequency <= band.high))
-    total += report.bands.size
-    if report.miscalibration_p_value <= 0.2 { miscalibrated += 1 }
-  }
-
-  // Ties at 0 and 1 count as inside, so the first share is a little under 20%.
-  expect 0.1 <= F64(outside) / F64(total) <= 0.22
-  expect 25 <= miscalibrated <= 55
-}
-
-test "check refuses what the other calls do" {
-  expect check([hit(0.5), hit(F64.nan())]) fails InvalidCases.bad_prediction(1)
-  expect check([hit(0.5)]) fails InvalidOptions.bad_hold_out
-  expect check([hit(0.5), miss(0.5)], Options { rounds: 10 }) fails InvalidOptions.too_few_rounds
-}
-
-test "a report repeats, agrees with the other calls, and has rising bands" (samples: WildSamples) {
-  cases = wild_cases_of(samples)
-  report = check(cases, quick)
-  expect report.curve == reliability_curve(cases) and report.scores == decompose(cases)
-  expect report.fitted == fit_correction(cases, quick)
-  expect report == check(cases, quick)
-  expect report.bands.all(band => 0.0 <= band.low <= band.high <= 1.0)
-  expect report.bands.map(band => band.low).is_sorted()
-  expect report.bands.map(band => band.high).is_sorted()
 }

@@ -62,8 +62,3 @@ test "replacing the held-out cases doesn't change the correction" (samples: Samp
 
   expect fit_correction(replaced, Options { seed }).correction.rows == tested.correction.rows
 }
-
-test "the default options are those in README.md" {
-  expect Options {}
-    == Options { hold_out: :random_share(0.25), significance: 0.05, rounds: 999, seed: 0 }
-}

@@ -9,6 +9,9 @@ import ./samples { hit, rescaled }
 // How far rounding may take a number from 0 to 1 off its exact value.
 pub const last_digits = 1e-15
 
+// The fewest that the default significance allows.
+pub const few_rounds = Options { rounds: 39 }
+
 // Wide significance puts the limits where the real frequencies often are.
 pub const touchy = Options { significance: 0.5, rounds: 39 }
 
@@ -55,7 +58,7 @@ pub fn table_for(cases: [Case]) -> Correction {
 // Returns the final table, each fold's and the held-out trial's, with the cases that fitted them.
 pub fn every_table(cases: [Case]) -> List<(Correction, List<Case>)> {
   folded = fit_in_folds(cases, FoldOptions { folds: 2, rounds: 39 })
-  tested = fit_correction(cases, Options { rounds: 39 })
+  tested = fit_correction(cases, few_rounds)
   [
     (folded.final_correction, copy cases),
     (folded.folds[0].correction, those(cases, at => folded.cases[at].fold != 0)),
