@@ -43,7 +43,7 @@ test "wherever a search starts, the index finds the tip that a full pass does" (
   expect_same_tips(seed)
 }
 
-test "that holds for a spread of pieces, which every run tries" {
+test "the index finds the tip that a full pass does, in a fixed spread of pieces" {
   set_time_limit(120s)
   for seed in 0..600 { expect_same_tips(seed) }
 }

@@ -94,7 +94,7 @@ test "a pool's weights are right to the last digit, even for extreme numbers" (
   expect_exact_weights(wild_cases_of(samples))
 }
 
-test "that holds for many weights that round, whether they're added or joined" (seed: Int) {
+test "many weights that round are right to the last digit, added or joined" (seed: Int) {
   var rng = random.new(seed)
   levels = [1, 10, 100_000][rng.below(3)]
   cases = List.filled_by(2000, _ => Case {

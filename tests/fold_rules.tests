@@ -109,7 +109,7 @@ test "honest predictions are seldom told that a correction helps, however they'r
   }) <= most
 }
 
-test "that holds when most groups are certain, and so have no say" {
+test "honest predictions are seldom told that a correction helps, if most groups have no say" {
   set_time_limit(120s)
   labels = List.filled_by(160, at => at / 10)
   (significance, most) = each((0.05, 5), (0.5, 50))
@@ -119,7 +119,8 @@ test "that holds when most groups are certain, and so have no say" {
   }) <= most
 }
 
-test "that holds over every outcome of a few cases, where the folds lean on each other most" {
+// With few cases, the folds lean on each other most.
+test "over every outcome of a few honest cases, a correction helps no more often than allowed" {
   set_time_limit(120s)
   count = each(2, 3, 6, 8)
   prediction = each(0.1, 0.5, 0.6)

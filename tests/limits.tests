@@ -25,7 +25,7 @@ test "a handful of terms can't pass the limits of their signs, whatever the seed
   expect limits_of_ones(count, options) == (-F64(count), F64(count))
 }
 
-test "a few more get the limits that counting gives" (seed: Int) {
+test "six or nine terms get the limits that counting their signs gives" (seed: Int) {
   // Of 64 choices, one gives 6, and seven give 4 or more. Of 512, ten give 7 or more, and 46
   // give 5.
   expect limits_of_ones(6, Options { seed, rounds: each(63, 999) }) == (-4.0, 4.0)

@@ -94,12 +94,12 @@ type Few = Int where 2 <= it <= 60
 
 test "a report is the plain version's" (seed: Int, count: Few) { expect_plain_report(seed, count) }
 
-test "that holds for a spread of sizes, which every run tries" {
+test "a report is the plain version's, in a fixed spread of sizes" {
   set_time_limit(120s)
   for seed in 0..200 { expect_plain_report(seed, 2 + seed / 2) }
 }
 
-test "that holds for reports on thousands of cases" {
+test "a report on thousands of cases is the plain version's" {
   set_time_limit(120s)
   for seed in 0..12 { expect_plain_report(seed, 2000) }
 }
@@ -208,14 +208,14 @@ test "a correction in folds is the plain version's" (seed: Int, count: Few) {
   _ = expect_plain_folds(seed, count)
 }
 
-test "that holds for each verdict, and where only the groups keep it unclear" {
+test "folds are the plain version's for each verdict, and where only the groups keep it unclear" {
   set_time_limit(120s)
   var met = Set<(Verdict, Verdict)>()
   for seed in 0..400 { met.add(expect_plain_folds(seed, 2 + seed / 3)) }
   expect met.size == 5
 }
 
-test "that holds for folds of thousands of cases" {
+test "folds of thousands of cases are the plain version's" {
   set_time_limit(120s)
   for seed in 0..12 { _ = expect_plain_folds(seed, 2000) }
 }

@@ -199,7 +199,7 @@ pub fn ranges(cases: [Case], options: Options) -> (List<Range>, List<Range>) {
 pub fn rows(fitting: [Case]) -> List<(F64, F64, F64)> {
   curve = pools(fitting)
   is_solid = curve.map(pool => effective_size(pool) >= 10.0)
-  doubted = List.filled_by(curve.size, at => {
+  moved = List.filled_by(curve.size, at => {
     pool = curve[at]
     n = effective_size(pool)
     stated = mean(pool, case => case.prediction)
@@ -216,7 +216,7 @@ pub fn rows(fitting: [Case]) -> List<(F64, F64, F64)> {
     ]
   })
 
-  rising(doubted).map(pool => (pool[0].prediction, pool[pool.size - 1].prediction, frequency(pool)))
+  rising(moved).map(pool => (pool[0].prediction, pool[pool.size - 1].prediction, frequency(pool)))
 }
 
 // Follows straight lines through both ends of every row, and is flat beyond them.

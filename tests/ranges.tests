@@ -25,7 +25,7 @@ test "timid predictions aren't called overconfident" {
   expect spans(report.underconfident) == [(0.4, 0.4), (0.5, 0.5), (0.6, 0.6)]
 }
 
-test "the same gap in a few cases is put down to chance" {
+test "a gap of ten points in a few cases is put down to chance" {
   expect check(repeated(0.9, 4, 5) + repeated(0.1, 1, 5), quick).overconfident.is_empty()
 }
 
@@ -162,7 +162,7 @@ test "right predictions never hide a glaring fault, however many or heavy they a
   expect_fault_found(seed)
 }
 
-test "that holds for a spread of faults, which every run tries" {
+test "right predictions hide none of a fixed spread of glaring faults" {
   set_time_limit(120s)
   for seed in 0..200 { expect_fault_found(seed) }
 }
@@ -204,6 +204,6 @@ test "ranges don't overlap, and describe their cases" (samples: Samples) {
   expect_true_ranges(cases_of(samples))
 }
 
-test "that holds for extreme numbers too" (samples: WildSamples) {
+test "ranges of extreme numbers don't overlap, and describe their cases" (samples: WildSamples) {
   expect_true_ranges(wild_cases_of(samples))
 }

@@ -4,7 +4,7 @@ import ./samples { Samples, WildSamples, cases_of, hit, miss, repeated, wild_cas
 
 const tolerance = 1e-14
 
-test "a worked example, at any scale of weights" {
+test "the scores of a worked example are right, at any scale of weights" {
   weight = each(5e-324, 1.0, 1e290)
 
   // The curve is 0, 0.5, 0.5 and 1, so its own error is 0.125.
