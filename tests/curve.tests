@@ -42,6 +42,11 @@ test "bad cases are refused, by position" {
   expect reliability_curve([hit(0.5, weight), hit(0.5)]) fails :bad_weight(0)
 }
 
+test "the first bad case is refused, and for its prediction before its weight" {
+  expect reliability_curve([hit(0.5), hit(1.5, 0.0), hit(0.5, 0.0)]) fails :bad_prediction(1)
+  expect reliability_curve([hit(0.5, 0.0), hit(1.5)]) fails :bad_weight(0)
+}
+
 // The textbook formula for the best rising fit, which does no pooling: the greatest, over all
 // starts at or below the prediction, of the least frequency up to any end at or above it.
 fn best_rising_fit(cases: [Case], prediction: F64) -> F64 {

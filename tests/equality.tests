@@ -84,6 +84,12 @@ test "exactly right predictions have no miscalibration, whatever they weigh" (
   expect report.miscalibration_p_value == 1.0 and report.scores.miscalibration == 0.0
 }
 
+test "a prediction that's off only in its last digit is exactly right" {
+  report = check(repeated(0.7000000000000001, 7, 10))
+  expect report.overconfident.is_empty() and report.underconfident.is_empty()
+  expect report.miscalibration_p_value == 1.0 and report.scores.miscalibration == 0.0
+}
+
 test "a frequency that equals a limit of its band is inside it" {
   factor = each(1.0, 0.1, 0.3, 0.7)
   high = check(rescaled(repeated(0.5, 8, 10) + repeated(0.7, 5, 5), factor)).bands[0]

@@ -167,6 +167,18 @@ test "bad cases, significance and rounds are refused first, as the other calls r
   expect fit_in_folds(repeated(0.5, 2, 5), FoldOptions { rounds: 39 }) succeeds
 }
 
+test "the significance is refused before the rounds, then the labels, and then the folds" {
+  cases = repeated(0.5, 3, 7)
+  labels = List.filled_by(7, at => at)
+  var options = FoldOptions { folds: 1, significance: 0.0, rounds: 38 }
+  expect fit_in_folds(cases, options, labels[..6]) fails InvalidOptions.bad_significance
+  options.significance = 0.05
+  expect fit_in_folds(cases, options, labels[..6]) fails InvalidOptions.too_few_rounds
+  options.rounds = 999
+  expect fit_in_folds(cases, options, labels[..6]) fails InvalidFolds.wrong_label_count
+  expect fit_in_folds(cases, options, labels) fails InvalidFolds.too_few_folds
+}
+
 test "the default options for folds are those in README.md" {
   expect FoldOptions {}
     == FoldOptions { folds: 5, dealing: :at_random, significance: 0.05, rounds: 999, seed: 0 }

@@ -25,6 +25,13 @@ test "timid predictions aren't called overconfident" {
   expect spans(report.underconfident) == [(0.4, 0.4), (0.5, 0.5), (0.6, 0.6)]
 }
 
+test "predictions of one half that are too high are underconfident" {
+  report = check(repeated(0.5, 20, 100))
+  expect report.underconfident
+    == [Range { lowest: 0.5, highest: 0.5, count: 100, stated: 0.5, observed: 0.2 }]
+  expect report.overconfident.is_empty()
+}
+
 test "a gap of ten points in a few cases is put down to chance" {
   expect check(repeated(0.9, 4, 5) + repeated(0.1, 1, 5), quick).overconfident.is_empty()
 }
@@ -97,6 +104,42 @@ test "the luck of one heavy case doesn't drown a fault elsewhere" {
   // The cases at 0.8 are worth about one and a half draws, and not 101.
   cases = repeated(0.8, 80, 100) + [hit(0.8, 500.0)] + repeated(0.2, 45, 100)
   expect spans(check(cases, quick).overconfident) == [(0.2, 0.2)]
+}
+
+// Returns each range's ends, its count, and what was stated and observed, to six places.
+fn outline(ranges: [Range]) -> List<Text> {
+  ranges.map(range => {
+    numbers = "{range.count} {range.stated.to_fixed(6)} {range.observed.to_fixed(6)}"
+    "{range.lowest} to {range.highest}: {numbers}"
+  })
+}
+
+test "a range can take in predictions that were right" {
+  report = check(repeated(0.8, 800, 1000) + repeated(0.9, 100, 200))
+  expect outline(report.overconfident) == ["0.8 to 0.9: 1200 0.816667 0.750000"]
+  expect report.underconfident.is_empty()
+}
+
+test "a range can take in predictions that were wrong the other way" {
+  set_time_limit(120s)
+  report = check(repeated(0.7, 9000, 10_000) + repeated(0.8, 0, 200))
+  expect outline(report.underconfident) == ["0.7 to 0.8: 10200 0.701961 0.882353"]
+  expect report.overconfident.is_empty()
+}
+
+test "a fault that the curve doesn't show gets no range, as README.md warns" {
+  set_time_limit(120s)
+  report = check(repeated(0.8, 8060, 10_000) + repeated(0.801, 25, 50))
+  expect report.overconfident.is_empty() and report.underconfident.is_empty()
+}
+
+test "a very heavy case hides a fault from the ranges but not the p-value, as README.md warns" {
+  cases = repeated(0.7, 40, 100)
+  plain = check(cases)
+  expect spans(plain.overconfident) == [(0.7, 0.7)] and plain.miscalibration_p_value == 0.001
+  hidden = check(cases + [miss(0.71, 1000.0)])
+  expect hidden.overconfident.is_empty() and hidden.underconfident.is_empty()
+  expect hidden.miscalibration_p_value == 0.001
 }
 
 // The other case is certain, so honest predictions look this bad just when this one misses.

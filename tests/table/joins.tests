@@ -48,6 +48,12 @@ test "a pool that's exactly at its limit isn't moved, and so weighs no more, at 
   expect_rows(table_for(cases), [row(0.4, 0.5, 2.8 / 8.0)])
 }
 
+test "a pool that's beyond its limit only by rounding isn't moved, and so weighs no more" {
+  (weight, corrected) = each((4.00000000000001, "0.350000"), (4.000001, "0.345455"))
+  rows = table_for([miss(0.4), hit(0.5), hit(0.5), miss(0.5, weight)]).rows
+  expect rows.map(only => only.corrected.to_fixed(6)) == [corrected]
+}
+
 test "one lucky hit at the top joins the pool below" {
   expect table_for(repeated(0.7, 5, 6) + [hit(0.75)]).rows == [row(0.7, 0.75, 0.8125)]
 }

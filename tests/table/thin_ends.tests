@@ -25,6 +25,14 @@ test "pools of under ten cases at the top are capped, unless one of ten is above
   expect_rows(ten, [row(0.1, 0.1, 0.05), row(0.2, 0.2, 0.5), row(0.3, 0.3, 0.8)])
 }
 
+test "pools of under ten cases at the bottom are raised, unless one of ten is below them" {
+  above = repeated(0.8, 2, 4) + repeated(0.9, 950, 1000)
+  nine = table_for(repeated(0.7, 2, 9) + above)
+  expect_rows(nine, [row(0.7, 0.7, 0.7), row(0.8, 0.8, 0.8), row(0.9, 0.9, 0.95)])
+  ten = table_for(repeated(0.7, 2, 10) + above)
+  expect_rows(ten, [row(0.7, 0.7, 0.2), row(0.8, 0.8, 0.5), row(0.9, 0.9, 0.95)])
+}
+
 test "a pool that's worth exactly ten cases isn't thin, at any scale" {
   // The weights total 20, and their squares 40.
   top = rescaled(repeated(0.3, 3, 3), 3.0) + [hit(0.3, 2.0)] + repeated(0.3, 5, 9)

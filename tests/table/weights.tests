@@ -34,6 +34,12 @@ test "a pool that one case outweighs counts as about one case, but not in the cu
   expect reliability_curve(cases).map(pool => F64(pool.frequency)) == [40.0 / 1100.0]
 }
 
+test "light cases that are alone in a pool count in full" {
+  (count, corrected) = each((10, 0.8), (9, 0.3))
+  cases = repeated(0.1, 50, 1000) + rescaled(repeated(0.3, 8, count), 1e-6)
+  expect_rows(table_for(cases), [row(0.1, 0.1, 0.05), row(0.3, 0.3, corrected)])
+}
+
 // So many cases can't show that anything is rarer than one in `count` + 1.
 fn expect_no_surer_than(count: F64, correction: Correction) {
   for Row { lowest, highest, corrected } in correction.rows {
