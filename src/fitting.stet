@@ -1,9 +1,10 @@
 // Fits a correction to some cases, and judges it on the others.
 import ./cases as input { Case }
 import ./chance
-import ./correction { Correction, Row }
+import ./correction { Correction }
 import ./options { HoldOut, InvalidOptions, Options }
-import ./pools { Pool }
+import ./pools
+import ./table_values
 import ./trial { Trial, judge }
 
 pub data TestedCorrection {
@@ -75,12 +76,8 @@ pub fn fit(cases: [Case]) -> Correction {
   proved require cases.size > 0 and input.are_valid(cases)
 
   sorted = input.in_prediction_order(cases)
-  curve = pools.softened(pools.pool_sorted(sorted), sorted)
-  Correction.from_rows(curve.map(row_of)) catch _ { panic("a curve's pools are in rising order") }
-}
-
-fn row_of(pool: Pool) -> Row {
-  Row { lowest: pool.lowest, highest: pool.highest, corrected: pool.frequency }
+  rows = table_values.rows_for(pools.pool_sorted(sorted), sorted)
+  Correction.from_rows(rows) catch _ { panic("a table's rows are in rising order") }
 }
 
 // As many cases are held out as were asked for, and each side has at least one.

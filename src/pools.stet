@@ -2,13 +2,10 @@
 // algorithm, and of all the curves that never fall, it finds the one with the least squared error.
 import ./cases { Case, Probability, are_valid, is_in_order }
 import ./rounding {
-  Sum, are_equal, is_above, joins_terms, max_whole, really_rises, whole, whole_terms_add_exactly,
+  Sum, is_above, joins_terms, max_whole, really_rises, whole, whole_terms_add_exactly,
 }
 
 part pools_lemmas
-
-// A pool that's worth fewer cases than this is thin.
-const enough_cases = 10.0
 
 // All the cases whose predictions are from `lowest` to `highest`, including both.
 pub data Pool {
@@ -23,13 +20,15 @@ pub data Pool {
 
 // A pool that may still be joined with others. Its misses are added up apart from its hits, so that
 // rounding can't take its frequency above 1.
-data Tally {
+pub data Tally {
   lowest: Probability,
   highest: Probability,
   count: Int,
   happened: Sum,
   missed: Sum,
-  frequency: Probability,
+  // The share of its weight that's in `happened`. In a curve that's the pool's frequency, and in a
+  // table, where pools may have been moved, it's the row's value.
+  value: Probability,
 }
 
 fn Tally.pool(self) -> Pool {
@@ -39,7 +38,7 @@ fn Tally.pool(self) -> Pool {
     count: @count,
     weight: @happened.value() + @missed.value(),
     happened_weight: @happened.value(),
-    frequency: @frequency,
+    frequency: @value,
   }
 }
 
@@ -67,12 +66,12 @@ fn joined(lower: Tally, upper: Tally) -> Tally {
     count: lower.count + upper.count,
     happened,
     missed,
-    frequency: frequency_of(happened, missed),
+    value: frequency_of(happened, missed),
   }
 }
 
 // Adds a tally at the top of a rising curve, and joins it with those below until the curve rises.
-fn push_rising(edit tallies: List<Tally>, tally: Tally) {
+pub fn push_rising(edit tallies: List<Tally>, tally: Tally) {
   proved require rises(pools_of(tallies)) and fits_above(tallies, tally)
   proved require tally.count >= 0 and every other in tallies { other.count >= 0 }
   proved require case_count(tallies) + tally.count <= Int.max_value()
@@ -90,7 +89,7 @@ fn push_rising(edit tallies: List<Tally>, tally: Tally) {
   }
 
   var top = tally
-  while tallies.last() is some(below) and not is_above(top.frequency, below.frequency) {
+  while tallies.last() is some(below) and not is_above(top.value, below.value) {
     invariant rises(pools_of(tallies)) and fits_above(tallies, top) and top.highest == tally.highest
     invariant case_count(tallies) + top.count == case_count(old tallies) + tally.count
     invariant every sorted: List<Case>, end: Size {
@@ -105,8 +104,8 @@ fn push_rising(edit tallies: List<Tally>, tally: Tally) {
     _ = tallies.pop()
   }
 
-  prove every below in tallies { really_rises(below.frequency, top.frequency) } by {
-    steps_add_up(below.frequency, tallies[tallies.size - 1].frequency, top.frequency)
+  prove every below in tallies { really_rises(below.value, top.value) } by {
+    steps_add_up(below.value, tallies[tallies.size - 1].value, top.value)
   }
 
   tallies.push(top)
@@ -151,7 +150,7 @@ fn gathered(sorted: [Case], start: Int) -> Tally {
     count: end - start,
     happened,
     missed,
-    frequency: frequency_of(happened, missed),
+    value: frequency_of(happened, missed),
   }
 }
 
@@ -179,137 +178,9 @@ pub fn pool_sorted(sorted: [Case]) -> List<Pool> {
   tallies.map(tally => tally.pool())
 }
 
-// A curve usually ends in pools that are further out than their few cases can show. Taken as a
-// forecast, that would be overconfident itself, so each such pool is moved toward what its cases
-// stated. The weights in the result are only right in proportion to each other.
-pub fn softened(curve: [Pool], sorted: [Case]) -> List<Pool> {
-  proved require rises(curve) and counts(curve, sorted.size)
-  claim rises(result) and (result.size > 0) == (curve.size > 0)
+pub spec fn pools_of(tallies: [Tally]) -> [Pool] { tallies.map(tally => tally.pool()) }
 
-  // A join needs a share of a weight, and a tiny weight has no digits for that. So all are doubled,
-  // which is exact, until their total is near the top of a float's range.
-  (_, exponent) = curve.sum(pool => pool.weight).frexp()
-  doublings = 1020 - exponent
-
-  // If every pool is thin, none is in a thin end.
-  supports = supports_of(curve, sorted)
-  first_solid = supports.find_where(support => not support.is_thin()) else 0
-  last_solid = supports.find_last_where(support => not support.is_thin()) else curve.size - 1
-
-  var tallies = List<Tally>()
-  for at, pool in curve {
-    invariant rises(pools_of(tallies)) and (tallies.size > 0) == (at > 0)
-    invariant at == 0 or every tally in tallies { tally.highest <= curve[at - 1].highest }
-    invariant case_count(tallies) == curve[..at].sum(done => done.count)
-
-    place: Place = if at < first_solid {
-      :thin_bottom
-    } else if at > last_solid {
-      :thin_top
-    } else {
-      :inside
-    }
-
-    push_rising(edit tallies, doubted(pool, supports[at], place, doublings))
-  }
-
-  tallies.map(tally => tally.pool())
-}
-
-// How many cases a pool is worth, and their weighted mean prediction.
-data Support { count: F64, stated: Probability }
-
-// Where a pool is, beside those that aren't thin.
-type Place = thin_bottom | inside | thin_top
-
-fn Support.is_thin(self) -> Bool { is_above(enough_cases, @count) }
-
-fn supports_of(curve: [Pool], sorted: [Case]) -> List<Support> {
-  proved require counts(curve, sorted.size)
-  claim result.size == curve.size
-
-  var supports = List<Support>(), start = 0
-  for at, pool in curve {
-    invariant supports.size == at and start == curve[..at].sum(done => done.count)
-
-    own = sorted[start..start + pool.count]
-    supports.push(Support { count: effective_count(own), stated: mean_prediction(pool, own) })
-    start += pool.count
-  }
-
-  supports
-}
-
-// A pool that's moved gets an imaginary case, of its average weight.
-fn doubted(pool: Pool, support: Support, place: Place, doublings: Int) -> Tally {
-  frequency = supported(pool.frequency, support, place)
-  var weight = pool.weight.ldexp(doublings), happened = pool.happened_weight.ldexp(doublings)
-  if not are_equal(frequency, pool.frequency) {
-    weight += weight / support.count
-    happened = frequency * weight
-  }
-
-  Tally {
-    lowest: pool.lowest,
-    highest: pool.highest,
-    count: pool.count,
-    happened: Sum(happened),
-    missed: Sum(weight - happened),
-    frequency,
-  }
-}
-
-// Returns the pool's frequency, or the nearest value to it that its cases bear out.
-fn supported(frequency: Probability, support: Support, place: Place) -> Probability {
-  claim min(frequency, support.stated) <= result <= max(frequency, support.stated)
-  claim if place is :thin_bottom { result >= support.stated }
-  claim if place is :thin_top { result <= support.stated }
-
-  // An end's value goes to every prediction beyond it, so a thin pool's luck mustn't push that out.
-  Support { count, stated } = support
-  if place is :thin_bottom and frequency < stated { return stated }
-  if place is :thin_top and frequency > stated { return stated }
-
-  // These cases can't show that an outcome is rarer than one in `count` + 1.
-  least = 1.0 / (count + 1.0)
-  most = count / (count + 1.0)
-  if frequency < least and frequency < stated { return min(least, stated) }
-  if frequency > most and frequency > stated { return max(most, stated) }
-  frequency
-}
-
-// The number of equally weighted cases that would say as much as these do. It's exact if their
-// weights are equal, and otherwise right to about its last digit, since a row's value rests on it.
-fn effective_count(own: [Case]) -> F64 {
-  var heaviest = 0.0, total = Sum(), squares = Sum()
-  for case in own { heaviest = max(heaviest, case.weight) }
-  for case in own {
-    // Weights become shares before they're squared, or they could overflow or underflow.
-    share = case.weight / heaviest
-    total.add(share)
-    squares.add(share * share)
-  }
-
-  total.value() * (total.value() / squares.value())
-}
-
-// Returns the frequency that the pool's `own` cases predicted, which is their weighted mean.
-fn mean_prediction(pool: Pool, own: [Case]) -> Probability {
-  var happened = Sum(), missed = Sum()
-  for case in own {
-    // Weights become shares before they're multiplied, or they could underflow.
-    share = case.weight / pool.weight
-    happened.add(share * case.prediction)
-    missed.add(share * (1.0 - case.prediction))
-  }
-
-  // Rounding could otherwise take the mean of equal predictions off them.
-  frequency_of(happened, missed).clamp(pool.lowest, pool.highest)
-}
-
-spec fn pools_of(tallies: [Tally]) -> [Pool] { tallies.map(tally => tally.pool()) }
-
-spec fn case_count(tallies: [Tally]) -> Int { tallies.sum(tally => tally.count) }
+pub spec fn case_count(tallies: [Tally]) -> Int { tallies.sum(tally => tally.count) }
 
 // The pools' counts add up to the total.
 pub spec fn counts(pools: [Pool], total: Int) -> Bool {
@@ -343,7 +214,7 @@ spec fn spans(tally: Tally, sorted: [Case], end: Int) -> Bool {
 spec fn Tally.adds_up(self, own: [Case]) -> Bool {
   @happened.is_of(weights(own, true))
     and @missed.is_of(weights(own, false))
-    and @frequency == @happened.value() / (@happened.value() + @missed.value())
+    and @value == @happened.value() / (@happened.value() + @missed.value())
 }
 
 // The weight of each case that had this outcome, and 0 for each of the others.
