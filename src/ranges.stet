@@ -8,7 +8,8 @@
 // are searched too, in the real round and the simulated ones alike. A tip is any number of its
 // predictions from the end that's further from the pool's frequency.
 import ./cases { Case }
-import ./chance { exceeds }
+import ./chance
+import ./evidence { Totals, divergence, quick_effective_count, would_beat }
 import ./pools { Pool }
 import ./rounding { Sum, is_above, really_rises, sum_of }
 
@@ -168,7 +169,7 @@ fn strongest_tip(sorted: [Case], piece: Piece) -> Piece {
   members = sorted[piece.start..piece.end]
   if members[0].prediction == members[members.size - 1].prediction { return piece }
 
-  var tip = GrowingTip {}, best_count = members.size, best = 0.0
+  var tip = Totals(), best_count = members.size, best = 0.0
   for count in 1..=members.size {
     (at, next) = match piece.far_end {
       :low => (count - 1, count)
@@ -184,57 +185,6 @@ fn strongest_tip(sorted: [Case], piece: Piece) -> Piece {
   }
 
   if best_count == members.size { piece } else { piece.section(sorted, 0, best_count) }
-}
-
-// Has the evidence that `summarize` would find, but for one more case at a time, so that a piece's
-// tips take one pass. It drifts in its last digits, so it's only used to choose among them.
-data GrowingTip {
-  weight: F64 = 0.0,
-  // The weight of the cases that had their less likely outcome.
-  upset_weight: F64 = 0.0,
-  // The mean distance from certainty.
-  doubt: F64 = 0.0,
-  // The sum of the squares of the cases' shares, which is 1 over their effective count.
-  concentration: F64 = 0.0,
-}
-
-fn GrowingTip.add(edit self, case: Case) {
-  self = @joined(GrowingTip {
-    weight: case.weight,
-    upset_weight: if case.happened == (case.prediction > 0.5) { 0.0 } else { case.weight },
-    doubt: min(case.prediction, 1.0 - case.prediction),
-    concentration: 1.0,
-  })
-}
-
-fn GrowingTip.joined(self, more: GrowingTip) -> GrowingTip {
-  // Weights become shares before they're multiplied, or they could overflow or underflow.
-  weight = @weight + more.weight
-  kept = @weight / weight
-  share = more.weight / weight
-  GrowingTip {
-    weight,
-    upset_weight: @upset_weight + more.upset_weight,
-    doubt: kept * @doubt + share * more.doubt,
-    concentration: kept * kept * @concentration + share * share * more.concentration,
-  }
-}
-
-// How far its share of upsets is above what was stated.
-fn GrowingTip.lead(self) -> F64 { @upset_weight / @weight - @doubt }
-
-fn GrowingTip.beats(self, best: F64) -> Bool {
-  not @is_surely_below(best) and exceeds(@evidence(), best)
-}
-
-fn GrowingTip.evidence(self) -> F64 { divergence(@upset_weight / @weight, @doubt) / @concentration }
-
-// Rules out most tips without the cost of logarithms. A divergence is at most the squared gap over
-// twice the lesser of the two variances.
-fn GrowingTip.is_surely_below(self, evidence: F64) -> Bool {
-  upsets = @upset_weight / @weight
-  variance = min(upsets * (1.0 - upsets), @doubt * (1.0 - @doubt))
-  (upsets - @doubt).powi(2) < 2.0 * variance * @concentration * evidence
 }
 
 // Returns the range of cases that are all on one side of one half, and the evidence that it's
@@ -269,22 +219,7 @@ fn summarize(sorted: [Case]) -> (Range, F64) {
     divergence(range.observed, range.stated)
   }
 
-  (range, effective_count(sorted, total) * gap)
-}
-
-// The number of equally weighted cases that would say as much as these do.
-fn effective_count(cases: [Case], total_weight: F64) -> F64 {
-  1.0 / cases.sum(case => (case.weight / total_weight).powi(2))
-}
-
-// The Kullback-Leibler divergence. Unlike a plain gap, it sees that 5% is far from 0.1%, and that
-// 55% is near 50%. It's infinite if something happened that was said to be impossible.
-fn divergence(observed: F64, stated: F64) -> F64 {
-  surprise(observed, stated) + surprise(1.0 - observed, 1.0 - stated)
-}
-
-fn surprise(observed: F64, stated: F64) -> F64 {
-  if observed == 0.0 { 0.0 } else { observed * (observed.ln() - stated.ln()) }
+  (range, quick_effective_count(sorted, total) * gap)
 }
 
 // Its lowest prediction is above one half and less happened than was stated, or that's below one

@@ -118,6 +118,7 @@ fn bases_of(curve: [Pool], sorted: [Case]) -> List<Basis> {
 
 // Returns the square of the total weight over the sum of the squared weights. It's exact if the
 // weights are equal, and otherwise right to about its last digit, since a row's value rests on it.
+// evidence.stet has two quicker ways, and says why they're kept apart.
 fn n_of(own: [Case]) -> F64 {
   var heaviest = 0.0, total = Sum(), squares = Sum()
   for case in own { heaviest = max(heaviest, case.weight) }

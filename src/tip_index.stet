@@ -10,7 +10,7 @@ const fan_out = 4
 data Stretch {
   // How many of the piece's cases have been read by its end.
   end: Int,
-  total: GrowingTip,
+  total: Totals,
   // The least and the most that the upsets get ahead of what was stated, after any of its
   // predictions. They're shares of its whole weight.
   least_lead: F64,
@@ -18,7 +18,7 @@ data Stretch {
 }
 
 fn Stretch.new(same_prediction: [Case], end: Int) -> Stretch {
-  var total = GrowingTip {}
+  var total = Totals()
   for case in same_prediction { total.add(case) }
   Stretch { end, total, least_lead: total.lead(), most_lead: total.lead() }
 }
@@ -36,7 +36,7 @@ fn Stretch.joined(self, next: Stretch) -> Stretch {
 }
 
 // Whether the tip might beat `best` as it grows through this stretch. False means that it can't.
-fn Stretch.might_help(self, tip: GrowingTip, best: F64) -> Bool {
+fn Stretch.might_end_stronger_tip(self, tip: Totals, best: F64) -> Bool {
   // The limits below would be too loose to be of use, and could overflow.
   if @total.weight > tip.weight { return true }
 
@@ -54,11 +54,7 @@ fn Stretch.might_help(self, tip: GrowingTip, best: F64) -> Bool {
   ]
 
   concentration = tip.concentration / (1.0 + growth).powi(2)
-  extremes.any(((upsets, doubt)) => {
-    GrowingTip { weight: 1.0, upset_weight: upsets.clamp(0.0, 1.0), doubt, concentration }.beats(
-      best
-    )
-  })
+  extremes.any(((upsets, doubt)) => would_beat(best, upsets.clamp(0.0, 1.0), doubt, concentration))
 }
 
 // The first tier has a stretch for each prediction, and the last has one for the whole piece.
@@ -94,18 +90,18 @@ fn TipIndex.new(sorted: [Case], piece: Piece) -> TipIndex {
 fn TipIndex.search(self, taken: Int) -> (Int, F64) {
   predictions = @tiers[0]
   var at = predictions.partition_point(stretch => stretch.end <= taken)
-  var tip = GrowingTip {}, best_end = predictions[predictions.size - 1].end, best = 0.0
+  var tip = Totals(), best_end = predictions[predictions.size - 1].end, best = 0.0
   while at < predictions.size {
     decreases predictions.size - at
 
-    // Takes the longest stretch that starts here and can't help, or else one prediction.
+    // Takes the longest stretch that starts here and ends no stronger tip, or else one prediction.
     var tier = 0, width = 1
     while tier + 1 < @tiers.size and at % (width * fan_out) == 0 {
       tier += 1
       width *= fan_out
     }
 
-    while tier > 0 and @tiers[tier][at / width].might_help(tip, best) {
+    while tier > 0 and @tiers[tier][at / width].might_end_stronger_tip(tip, best) {
       tier -= 1
       width /= fan_out
     }
