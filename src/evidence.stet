@@ -4,7 +4,7 @@
 // The effective count is the number of equally weighted cases that would say as much. It's worked
 // out in three ways, which agree except in their last digits, and each is kept for a reason:
 // - `n_of`, in table_values.stet, is right to about its last digit, since a row's value rests on
-//   it. That takes more work than every simulated round could afford.
+//   it. That would slow down every simulated round.
 // - `quick_effective_count` is a plain sum. That's enough for evidence, whose ties are far wider.
 // - `Totals.concentration` is 1 over the count. It can be joined with another, so a search of tips
 //   doesn't have to add up each one from its start.

@@ -3,17 +3,14 @@
 // The cases are cut into pieces where the curve steps, where it crosses the diagonal, and at one
 // half. A piece counts if its evidence beats the strongest piece anywhere in nearly all simulated
 // rounds. That allows for looking in many places, and for the outcomes having chosen the pieces.
-//
-// A pool can join a few predictions that are far off with many that are right. So a piece's tips
-// are searched too, in the real round and the simulated ones alike. A tip is any number of its
-// predictions from the end that's further from the pool's frequency.
+// A weak piece may be cut again, as tips.stet explains, and then pieces are joined into ranges.
 import ./cases { Case }
 import ./chance
 import ./evidence { Totals, divergence, quick_effective_count, would_beat }
 import ./pools { Pool }
 import ./rounding { Sum, is_above, really_rises, sum_of }
 
-part tip_index
+part tips, tip_index
 
 // The cases whose predictions are from `lowest` to `highest`, including both.
 pub data Range {
@@ -29,7 +26,8 @@ type Side = unlikely | even | likely
 type Lean = too_low | exact | too_high
 type End = low | high
 
-// The sorted cases from `start` up to `end`.
+// Some cases of one pool that are judged together, which are the sorted ones from `start` up to
+// `end`. Its far end is the one that's further from the pool's frequency.
 data Piece { start: Int, end: Int, far_end: End, side: Side, lean: Lean, evidence: F64 }
 
 fn Piece.new(sorted: [Case], start: Int, end: Int, far_end: End) -> Piece {
@@ -39,20 +37,24 @@ fn Piece.new(sorted: [Case], start: Int, end: Int, far_end: End) -> Piece {
 
 fn Piece.count(self) -> Int { @end - @start }
 
-// Returns the part of it from `start` up to `end`, counting its cases from its far end.
-fn Piece.section(self, sorted: [Case], start: Int, end: Int) -> Piece {
+// Returns the smaller piece from `start` up to `end`, counting its cases from its far end.
+fn Piece.subpiece(self, sorted: [Case], start: Int, end: Int) -> Piece {
   match @far_end {
     :low => Piece(sorted, @start + start, @start + end, :low)
     :high => Piece(sorted, @end - end, @end - start, :high)
   }
 }
 
-fn Piece.is_strong(self, simulated: [F64], significance: F64) -> Bool {
-  beats_chance(@evidence, simulated, significance)
-}
+// Returns what's left of it once `taken` cases are cut off its far end.
+fn Piece.rest(self, sorted: [Case], taken: Int) -> Piece { @subpiece(sorted, taken, @count()) }
 
-fn beats_chance(evidence: F64, simulated: [F64], significance: F64) -> Bool {
-  chance.p_value(evidence, simulated) <= significance
+fn Piece.is_strong(self, threshold: Threshold) -> Bool { threshold.is_passed_by(@evidence) }
+
+// What evidence has to beat to be strong. `simulated` has the strongest of each round.
+data Threshold { simulated: [F64], significance: F64 }
+
+fn Threshold.is_passed_by(self, evidence: F64) -> Bool {
+  chance.p_value(evidence, @simulated) <= @significance
 }
 
 fn side_of(prediction: F64) -> Side {
@@ -73,13 +75,14 @@ internal fn Range.is_overconfident(self) -> Bool {
 
 // Returns the ranges in rising order. `simulated` has the strongest evidence of each round.
 pub fn find(sorted: [Case], curve: [Pool], simulated: [F64], significance: F64) -> List<Range> {
-  all_pieces = pieces(sorted, curve)
-    .flat_map(piece => cut_off_strong_tips(sorted, piece, simulated, significance))
+  threshold = Threshold { simulated, significance }
+  all_pieces =
+    pieces(sorted, curve).flat_map(piece => cut_off_strong_tips(sorted, piece, threshold))
   var ranges = List<Range>()
 
   // A range runs across weaker pieces that lean the same way, so one fault isn't reported in bits.
   for run in all_pieces.chunks_by(piece => (piece.side, piece.lean)) {
-    strong = run.filter(piece => piece.is_strong(simulated, significance))
+    strong = run.filter(piece => piece.is_strong(threshold))
     if strong.is_empty() { continue }
     (range, _) = summarize(sorted[strong[0].start..strong[strong.size - 1].end])
     ranges.push(range)
@@ -98,10 +101,10 @@ fn pieces(sorted: [Case], curve: [Pool]) -> List<Piece> {
   var found = List<Piece>(), start = 0
   for pool in curve {
     members = sorted[start..start + pool.count]
-    for part in parts(members, pool.frequency) {
-      far_end: End = if is_above(pool.frequency, part[0].prediction) { :low } else { :high }
-      found.push(Piece(sorted, start, start + part.size, far_end))
-      start += part.size
+    for own in cases_by_piece(members, pool.frequency) {
+      far_end: End = if is_above(pool.frequency, own[0].prediction) { :low } else { :high }
+      found.push(Piece(sorted, start, start + own.size, far_end))
+      start += own.size
     }
   }
 
@@ -109,7 +112,7 @@ fn pieces(sorted: [Case], curve: [Pool]) -> List<Piece> {
 }
 
 // Cuts a pool's sorted cases where it crosses the diagonal, and on each side of one half.
-fn parts(members: [Case], frequency: F64) -> List<[Case]> {
+fn cases_by_piece(members: [Case], frequency: F64) -> List<[Case]> {
   cuts = [
     0,
     members.partition_point(case => is_above(frequency, case.prediction)),
@@ -120,71 +123,7 @@ fn parts(members: [Case], frequency: F64) -> List<[Case]> {
 
   List
     .filled_by(cuts.size - 1, at => members[cuts[at]..cuts[at + 1]])
-    .filter(part => not part.is_empty())
-}
-
-// Returns the piece whole if it's strong. Otherwise each strong tip becomes a piece of its own.
-fn cut_off_strong_tips(
-  sorted: [Case],
-  piece: Piece,
-  simulated: [F64],
-  significance: F64,
-) -> List<Piece> {
-  if piece.is_strong(simulated, significance) { return [piece] }
-
-  // Few pieces have a strong tip, and the others need no index.
-  if not strongest_tip(sorted, piece).is_strong(simulated, significance) { return [piece] }
-
-  index = TipIndex(sorted, piece)
-  var found = List<Piece>(), taken = 0
-  loop {
-    decreases piece.count() - taken
-
-    (end, rest_evidence) = index.search(taken)
-    if end == piece.count() { break }
-
-    // The rest's exact evidence takes a pass over it, so that's only found to confirm the index's.
-    if beats_chance(rest_evidence, simulated, significance)
-        and piece.section(sorted, taken, piece.count()).is_strong(simulated, significance) {
-      break
-    }
-
-    tip = piece.section(sorted, taken, end)
-    if not tip.is_strong(simulated, significance) { break }
-    found.push(tip)
-    taken = end
-  }
-
-  // A strong tip tends to leave cases that lean the other way by luck. If they're the lesser part
-  // of the piece, they don't break a range in two.
-  rest = piece.section(sorted, taken, piece.count())
-  is_scrap = 2 * rest.count() < piece.count() and not rest.is_strong(simulated, significance)
-  found.push(if is_scrap { Piece { ..rest, lean: piece.lean } } else { rest })
-  found.sorted_by(part => part.start)
-}
-
-// Returns the tip with the most evidence, which may be the whole piece. Of two that tie, it's the
-// shorter.
-fn strongest_tip(sorted: [Case], piece: Piece) -> Piece {
-  members = sorted[piece.start..piece.end]
-  if members[0].prediction == members[members.size - 1].prediction { return piece }
-
-  var tip = Totals(), best_count = members.size, best = 0.0
-  for count in 1..=members.size {
-    (at, next) = match piece.far_end {
-      :low => (count - 1, count)
-      :high => (members.size - count, members.size - count - 1)
-    }
-
-    tip.add(members[at])
-    if count < members.size and members[next].prediction == members[at].prediction { continue }
-    if tip.beats(best) {
-      best_count = count
-      best = tip.evidence()
-    }
-  }
-
-  if best_count == members.size { piece } else { piece.section(sorted, 0, best_count) }
+    .filter(own => not own.is_empty())
 }
 
 // Returns the range of cases that are all on one side of one half, and the evidence that it's

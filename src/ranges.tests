@@ -29,11 +29,11 @@ fn expect_same_tips(seed: Int) {
   sorted = any_piece(edit rng)
   piece = Piece(sorted, 0, sorted.size, End.all[rng.below(2)])
   index = TipIndex(sorted, piece)
-  for taken in [0][..] + index.tiers[0].map(stretch => stretch.end) {
+  for taken in [0][..] + index.tiers[0].map(block => block.end) {
     if taken == sorted.size { break }
-    rest = piece.section(sorted, taken, sorted.size)
-    (end, rest_evidence) = index.search(taken)
-    expect end - taken == strongest_tip(sorted, rest).count()
+    rest = piece.rest(sorted, taken)
+    Proposal { start, end, rest_evidence } = index.search(taken)
+    expect start == taken and end - taken == strongest_tip(sorted, rest).count()
     expect rest_evidence == rest.evidence
       or rest_evidence.is_near(rest.evidence, 1e-10 * (1.0 + rest.evidence))
   }

@@ -1,13 +1,14 @@
 // Events on a schedule can give one piece thousands of strong tips, one behind another. A pass over
 // the rest of the piece for each would take quadratic time. So its cases are added up once, in
-// stretches, and each search steps over the stretches that can't hold a stronger tip.
+// blocks, and each search steps over the blocks that can't hold a stronger tip.
 part of ranges
 
-// How many stretches make up one of the next tier.
+// How many blocks make up one of the next tier.
 const fan_out = 4
 
-// Some neighboring predictions of a piece, with all their cases, read from its far end inward.
-data Stretch {
+// An entry of the index. It sums up some neighboring predictions of a piece, read from its far end
+// inward. Unlike a piece, it's cut by position alone, and is never judged or reported.
+data Block {
   // How many of the piece's cases have been read by its end.
   end: Int,
   total: Totals,
@@ -17,17 +18,17 @@ data Stretch {
   most_lead: F64,
 }
 
-fn Stretch.new(same_prediction: [Case], end: Int) -> Stretch {
+fn Block.new(same_prediction: [Case], end: Int) -> Block {
   var total = Totals()
   for case in same_prediction { total.add(case) }
-  Stretch { end, total, least_lead: total.lead(), most_lead: total.lead() }
+  Block { end, total, least_lead: total.lead(), most_lead: total.lead() }
 }
 
-fn Stretch.joined(self, next: Stretch) -> Stretch {
+fn Block.joined(self, next: Block) -> Block {
   total = @total.joined(next.total)
   kept = @total.weight / total.weight
   share = next.total.weight / total.weight
-  Stretch {
+  Block {
     end: next.end,
     total,
     least_lead: min(kept * @least_lead, kept * @total.lead() + share * next.least_lead),
@@ -35,8 +36,8 @@ fn Stretch.joined(self, next: Stretch) -> Stretch {
   }
 }
 
-// Whether the tip might beat `best` as it grows through this stretch. False means that it can't.
-fn Stretch.might_end_stronger_tip(self, tip: Totals, best: F64) -> Bool {
+// Whether the tip might beat `best` as it grows through this block. False means that it can't.
+fn Block.might_end_stronger_tip(self, tip: Totals, best: F64) -> Bool {
   // The limits below would be too loose to be of use, and could overflow.
   if @total.weight > tip.weight { return true }
 
@@ -57,24 +58,24 @@ fn Stretch.might_end_stronger_tip(self, tip: Totals, best: F64) -> Bool {
   extremes.any(((upsets, doubt)) => would_beat(best, upsets.clamp(0.0, 1.0), doubt, concentration))
 }
 
-// The first tier has a stretch for each prediction, and the last has one for the whole piece.
-type TipIndex { tiers: List<List<Stretch>> }
+// The first tier has a block for each prediction, and the last has one for the whole piece.
+type TipIndex { tiers: List<List<Block>> }
 
 fn TipIndex.new(sorted: [Case], piece: Piece) -> TipIndex {
   var groups = sorted[piece.start..piece.end].chunks_by(case => case.prediction)
   if piece.far_end is :high { groups.reverse() }
 
-  var tier = List<Stretch>(), tiers = List<List<Stretch>>(), end = 0
+  var tier = List<Block>(), tiers = List<List<Block>>(), end = 0
   tier.reserve(groups.size)
   for group in groups {
     end += group.size
-    tier.push(Stretch(group, end))
+    tier.push(Block(group, end))
   }
 
   while tier.size > 1 {
-    next = tier.chunks(fan_out).map(parts => {
-      var whole = parts[0]
-      for part in parts[1..] { whole = whole.joined(part) }
+    next = tier.chunks(fan_out).map(blocks => {
+      var whole = blocks[0]
+      for block in blocks[1..] { whole = whole.joined(block) }
       whole
     })
 
@@ -85,16 +86,23 @@ fn TipIndex.new(sorted: [Case], piece: Piece) -> TipIndex {
   TipIndex { tiers }
 }
 
+// The strongest tip of what's left of a piece, counted in cases from the piece's far end.
+data Proposal {
+  start: Int,
+  end: Int,
+  // About how much evidence there is in all that's left, including the tip.
+  rest_evidence: F64,
+}
+
 // Searches what's left of the piece once `taken` cases are cut off, as `strongest_tip` would.
-// Returns where its strongest tip ends, and about how much evidence there is in all that's left.
-fn TipIndex.search(self, taken: Int) -> (Int, F64) {
+fn TipIndex.search(self, taken: Int) -> Proposal {
   predictions = @tiers[0]
-  var at = predictions.partition_point(stretch => stretch.end <= taken)
+  var at = predictions.partition_point(block => block.end <= taken)
   var tip = Totals(), best_end = predictions[predictions.size - 1].end, best = 0.0
   while at < predictions.size {
     decreases predictions.size - at
 
-    // Takes the longest stretch that starts here and ends no stronger tip, or else one prediction.
+    // Takes the longest block that starts here and ends no stronger tip, or else one prediction.
     var tier = 0, width = 1
     while tier + 1 < @tiers.size and at % (width * fan_out) == 0 {
       tier += 1
@@ -106,14 +114,14 @@ fn TipIndex.search(self, taken: Int) -> (Int, F64) {
       width /= fan_out
     }
 
-    stretch = @tiers[tier][at / width]
-    tip = tip.joined(stretch.total)
+    block = @tiers[tier][at / width]
+    tip = tip.joined(block.total)
     at += width
     if tip.beats(best) {
-      best_end = stretch.end
+      best_end = block.end
       best = tip.evidence()
     }
   }
 
-  (best_end, tip.evidence())
+  Proposal { start: taken, end: best_end, rest_evidence: tip.evidence() }
 }
