@@ -9,7 +9,8 @@ import ./scores { squared_error }
 // `unclear` means that luck could explain the difference, and not that there is none.
 pub type Verdict = helps | unclear | hurts
 
-// How a correction did on the held-out cases. The errors are weighted means of squared errors.
+// How correcting did on cases that had no part in the fit. Those are the held-out ones, or in folds
+// all of them, each under its own fold's table. The errors are weighted means of squared errors.
 pub data Trial { count: Int, error_before: F64, error_after: F64, verdict: Verdict }
 
 // What correcting one case takes off the mean error, for each outcome.
@@ -19,6 +20,9 @@ fn Stake.gain(self, happened: Bool) -> F64 {
   if happened { @gain_if_happened } else { @gain_otherwise }
 }
 
+// The position of a case whose prediction was changed, and what that took off the mean error.
+data Change { at: Int, gain: F64 }
+
 // What correcting some cases did to their weighted mean error.
 pub type Effect {
   pub readonly error_before: F64,
@@ -26,7 +30,10 @@ pub type Effect {
   gain: F64,
   // The sum of what each case gained or lost, with signs ignored.
   gain_size: F64,
+  // How far the gain could move, if each changed prediction were another that counts as equal.
+  blur: F64,
   stakes: List<Stake>,
+  changes: List<Change>,
 }
 
 // `looked_up` has each case's prediction as a table corrects it.
@@ -35,13 +42,17 @@ pub fn measure(cases: [Case], looked_up: [F64]) -> Effect {
   claim result.stakes.size == cases.size
 
   total = sum_of(cases, case => case.weight)
-  var before = Sum(), after = Sum(), gain = Sum(), gain_size = 0.0, stakes = List<Stake>()
+  var before = Sum(), after = Sum(), gain = Sum(), gain_size = 0.0, blur = 0.0
+  var stakes = List<Stake>(), changes = List<Change>()
+  stakes.reserve(cases.size)
+  changes.reserve(cases.size)
   for at, case in cases {
     share = case.weight / total
     stated = case.prediction
 
     // Near 1, a change in a prediction's last digit is a far larger share of its error.
-    corrected = if are_equal(looked_up[at], stated) { stated } else { looked_up[at] }
+    is_changed = not are_equal(looked_up[at], stated)
+    corrected = if is_changed { looked_up[at] } else { stated }
     before.add(share * squared_error(stated, case.happened))
     after.add(share * squared_error(corrected, case.happened))
 
@@ -51,9 +62,15 @@ pub fn measure(cases: [Case], looked_up: [F64]) -> Effect {
       break_even: (stated + corrected) / 2.0,
     }
 
-    gain.add(stake.gain(case.happened))
-    gain_size += stake.gain(case.happened).abs()
+    own_gain = stake.gain(case.happened)
+    gain.add(own_gain)
+    gain_size += own_gain.abs()
     stakes.push(stake)
+    if is_changed {
+      gap = if case.happened { 1.0 - corrected } else { corrected }
+      blur += share * (2.0 * gap * leeway(corrected))
+      changes.push(Change { at, gain: own_gain })
+    }
   }
 
   Effect {
@@ -61,8 +78,21 @@ pub fn measure(cases: [Case], looked_up: [F64]) -> Effect {
     error_after: after.value(),
     gain: gain.value(),
     gain_size,
+    blur,
     stakes,
+    changes,
   }
+}
+
+// A group that no table changes has no gain to give a sign to. One that breaks even still has one.
+fn Effect.gains_of_changed(self, groups: Groups) -> List<F64> {
+  var gains = List<F64?>.filled(groups.count, none)
+  for change in @changes {
+    edit gain = gains[groups.of_case[change.at]]
+    gain = (gain else 0.0) + change.gain
+  }
+
+  gains.filter_map(gain => gain)
 }
 
 // Luck explains any gain from `low` to `high`.
@@ -109,34 +139,11 @@ pub fn judge_in_groups(
   claim result.agrees_with_its_errors()
 
   effect = measure(cases, looked_up)
-
-  // A group that no table changes has no gain to give a sign to. One that breaks even still counts.
-  var group_gains = List<F64?>.filled(groups.count, none)
-  for at, case in cases {
-    if are_equal(looked_up[at], case.prediction) { continue }
-    edit gain = group_gains[groups.of_case[at]]
-    gain = (gain else 0.0) + effect.stakes[at].gain(case.happened)
-  }
-
   (lucky_low, lucky_high) = limits_of_luck(effect.stakes, simulation)
-  (signed_low, signed_high) = simulation.limits_of_signs(group_gains.filter_map(gain => gain))
+  (signed_low, signed_high) = simulation.limits_of_signs(effect.gains_of_changed(groups))
 
   // Near 1, a correction's last digit can decide whether one group's gain cancels another's loss.
-  blur = blur_of_gain(cases, looked_up)
-  effect.trial(min(lucky_low, signed_low - blur), max(lucky_high, signed_high + blur))
-}
-
-// Returns how far the gain could move, if each correction were another number that counts as equal.
-fn blur_of_gain(cases: [Case], looked_up: [F64]) -> F64 {
-  total = sum_of(cases, case => case.weight)
-  var blur = 0.0
-  for at, case in cases {
-    if are_equal(looked_up[at], case.prediction) { continue }
-    gap = if case.happened { 1.0 - looked_up[at] } else { looked_up[at] }
-    blur += case.weight / total * (2.0 * gap * leeway(looked_up[at]))
-  }
-
-  blur
+  effect.trial(min(lucky_low, signed_low - effect.blur), max(lucky_high, signed_high + effect.blur))
 }
 
 // Two predictions are equally good if the true chance is halfway between them. So outcomes that are
