@@ -31,6 +31,13 @@ pub fn fit_and_judge(cases: [Case], options: FoldOptions, labels: [Int]?) -> Fol
   claim if succeeds { result.splits(cases.size, options.folds, labels) }
   claim if succeeds { result.corrects(cases) }
   claim if succeeds {
+    identical(
+      result.fold_of_case(),
+      deal(group(cases.size, labels), options.folds, options.dealing, options.seed),
+    )
+  }
+
+  claim if succeeds {
     every number, fold in result.folds {
       identical(fold.correction, fit(select(cases, result.is_in(number), false)))
     }
@@ -43,10 +50,14 @@ pub fn fit_and_judge(cases: [Case], options: FoldOptions, labels: [Int]?) -> Fol
   simulation = Simulation(options.for_simulation())
   groups = group(cases.size, labels)
   fold_of_case = deal(groups, options.folds, options.dealing, options.seed)
-  folds = List.filled_by(options.folds, fold => fit_fold(cases, fold_of_case, fold))
-  corrected = List.filled_by(cases.size, at => {
-    folds[fold_of_case[at]].correction.look_up(cases[at].prediction)
-  })
+  tables = List.filled_by(options.folds, fold => fit_to_others(cases, fold_of_case, fold))
+  corrected =
+    List.filled_by(cases.size, at => tables[fold_of_case[at]].look_up(cases[at].prediction))
+
+  var folds = List<Fold>()
+  for fold, correction in take tables {
+    folds.push(measure_fold(correction, cases, corrected, fold_of_case, fold))
+  }
 
   folded = FoldedCorrection {
     folds,
@@ -70,19 +81,34 @@ pub fn fit_and_judge(cases: [Case], options: FoldOptions, labels: [Int]?) -> Fol
   folded
 }
 
-fn fit_fold(cases: [Case], fold_of_case: [Int], fold: Int) -> Fold {
+fn fit_to_others(cases: [Case], fold_of_case: [Int], fold: Int) -> Correction {
   proved require are_valid(cases) and fold_of_case.size == cases.size
   proved require any other in fold_of_case { other != fold }
-  claim identical(
-    result.correction,
-    fit(select(cases, fold_of_case.map(other => other == fold), false)),
-  )
+  claim identical(result, fit(select(cases, fold_of_case.map(other => other == fold), false)))
+
+  fit(select(cases, fold_of_case.map(other => other == fold), false))
+}
+
+// `corrected` has every case's prediction as its own fold's table corrects it.
+fn measure_fold(
+  take correction: Correction,
+  cases: [Case],
+  corrected: [F64],
+  fold_of_case: [Int],
+  fold: Int,
+) -> Fold {
+  proved require fold_of_case.size == cases.size == corrected.size
+  claim identical(result.correction, old correction)
   claim result.count == fold_of_case.count(other => other == fold)
 
-  is_held_out = fold_of_case.map(other => other == fold)
-  correction = fit(select(cases, is_held_out, false))
-  own = select(cases, is_held_out, true)
-  effect = measure(own, own.map(case => correction.look_up(case.prediction)))
+  var own = List<Case>(), own_corrected = List<F64>()
+  for at, other in fold_of_case {
+    if other != fold { continue }
+    own.push(cases[at])
+    own_corrected.push(corrected[at])
+  }
+
+  effect = measure(own, own_corrected)
   Fold {
     correction,
     count: own.size,
