@@ -20,9 +20,6 @@ fn Stake.gain(self, happened: Bool) -> F64 {
   if happened { @gain_if_happened } else { @gain_otherwise }
 }
 
-// The position of a case whose prediction was changed, and what that took off the mean error.
-data Change { at: Int, gain: F64 }
-
 // What correcting some cases did to their weighted mean error.
 pub type Effect {
   pub readonly error_before: F64,
@@ -30,22 +27,24 @@ pub type Effect {
   gain: F64,
   // The sum of what each case gained or lost, with signs ignored.
   gain_size: F64,
-  // How far the gain could move, if each changed prediction were another that counts as equal.
-  blur: F64,
   stakes: List<Stake>,
-  changes: List<Change>,
+  // The gain of each group that has a changed prediction, even if it breaks even. The other groups
+  // have no gain to give a sign to.
+  group_gains: List<F64>,
+  // How far their total could move, if each changed prediction were another that counts as equal.
+  blur: F64,
 }
 
-// `looked_up` has each case's prediction as a table corrects it.
-pub fn measure(cases: [Case], looked_up: [F64]) -> Effect {
+// `looked_up` has each case's prediction as a table corrects it. Without `groups`, the effect has
+// no group gains and no blur.
+pub fn measure(cases: [Case], looked_up: [F64], groups: read Groups? = none) -> Effect {
   require looked_up.size == cases.size
   claim result.stakes.size == cases.size
 
   total = sum_of(cases, case => case.weight)
-  var before = Sum(), after = Sum(), gain = Sum(), gain_size = 0.0, blur = 0.0
-  var stakes = List<Stake>(), changes = List<Change>()
+  var before = Sum(), after = Sum(), gain = Sum(), gain_size = 0.0, stakes = List<Stake>()
+  var group_gains = List<F64?>.filled(groups?.count else 0, none), blur = 0.0
   stakes.reserve(cases.size)
-  changes.reserve(cases.size)
   for at, case in cases {
     share = case.weight / total
     stated = case.prediction
@@ -66,10 +65,11 @@ pub fn measure(cases: [Case], looked_up: [F64]) -> Effect {
     gain.add(own_gain)
     gain_size += own_gain.abs()
     stakes.push(stake)
-    if is_changed {
+    if is_changed and groups is some(given) {
+      edit group_gain = group_gains[given.of_case[at]]
+      group_gain = (group_gain else 0.0) + own_gain
       gap = if case.happened { 1.0 - corrected } else { corrected }
       blur += share * (2.0 * gap * leeway(corrected))
-      changes.push(Change { at, gain: own_gain })
     }
   }
 
@@ -78,21 +78,10 @@ pub fn measure(cases: [Case], looked_up: [F64]) -> Effect {
     error_after: after.value(),
     gain: gain.value(),
     gain_size,
-    blur,
     stakes,
-    changes,
+    group_gains: group_gains.filter_map(group_gain => group_gain),
+    blur,
   }
-}
-
-// A group that no table changes has no gain to give a sign to. One that breaks even still has one.
-fn Effect.gains_of_changed(self, groups: Groups) -> List<F64> {
-  var gains = List<F64?>.filled(groups.count, none)
-  for change in @changes {
-    edit gain = gains[groups.of_case[change.at]]
-    gain = (gain else 0.0) + change.gain
-  }
-
-  gains.filter_map(gain => gain)
 }
 
 // Luck explains any gain from `low` to `high`.
@@ -138,9 +127,9 @@ pub fn judge_in_groups(
   claim result.count == cases.size
   claim result.agrees_with_its_errors()
 
-  effect = measure(cases, looked_up)
+  effect = measure(cases, looked_up, groups)
   (lucky_low, lucky_high) = limits_of_luck(effect.stakes, simulation)
-  (signed_low, signed_high) = simulation.limits_of_signs(effect.gains_of_changed(groups))
+  (signed_low, signed_high) = simulation.limits_of_signs(effect.group_gains)
 
   // Near 1, a correction's last digit can decide whether one group's gain cancels another's loss.
   effect.trial(min(lucky_low, signed_low - effect.blur), max(lucky_high, signed_high + effect.blur))
