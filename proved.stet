@@ -90,6 +90,7 @@ pub proof fn a_fold_never_helps_to_fit_its_table(
     }
   }
 
+  // Both calls deal alike, so they fit this fold's table to the same cases.
   cases_have_no_say_in_dealing(a, b, options, labels)
   if fit_in_folds(a, options, labels) returns first {
     same_side(a, b, first.is_in(fold), false, a.size)
